@@ -1,0 +1,60 @@
+// Measures a line of surveyed points, and finds the point at a distance along it.
+
+// A place on a flat map, in kilometres from any origin.
+pub data Point { east: F64, north: F64 }
+pub Point is vector
+
+// A distance in kilometres, to the millimetre. It isn't a float, so that lengths add up exactly and
+// there's no doubt about which side of a boundary a distance is on.
+pub type Km = Decimal(6)
+
+pub const millimetre: Km = 0.000001
+
+// The straight line between two surveyed points. Its start and end are distances along the path.
+pub data Leg { from: Point, to: Point, start: Km, end: Km } where 0 <= start < end
+
+pub type BadPath = point_not_finite(Int) | too_long
+
+pub BadPath is Shown {
+  fn text(self) -> Text {
+    match self {
+      :point_not_finite(index) => "the point at index {index} isn't finite"
+      :too_long => "the path is too long to measure in millimetres"
+    }
+  }
+}
+
+// Returns the path's legs in order, each starting where the one before it ends. Those of zero
+// length are left out.
+pub fn legs_of(points: [Point]) -> List<Leg> fails BadPath {
+  if points.find_where(point => not point.is_finite()) is some(index) {
+    fail :point_not_finite(index)
+  }
+
+  var legs = List<Leg>(), travelled = 0.0, start: Km = 0
+  for index in 1..points.size {
+    (from, to) = (points[index - 1], points[index])
+    travelled += (to - from).length()
+
+    // Rounding the running total, and not each leg, keeps many short legs from adding up an error.
+    end = Km.from_float(travelled, :half_even) else fail :too_long
+    if end > start {
+      legs.push(Leg { from, to, start, end })
+      start = end
+    }
+  }
+
+  legs
+}
+
+// Returns the point of this leg that's at a distance along the whole path.
+pub fn Leg.point_at(self, distance: Km) -> Point {
+  require @start <= distance <= @end
+
+  // Multiplying before dividing lands exactly on round coordinates, where boundaries tend to be.
+  @from + (@to - @from) * F64((distance - @start).units) / F64((@end - @start).units)
+}
+
+fn Point.is_finite(self) -> Bool { @east.is_finite() and @north.is_finite() }
+
+fn Point.length(self) -> F64 { (@east * @east + @north * @north).sqrt() }
