@@ -1,0 +1,18 @@
+// Describes a rain zone, and works out how much its rain weakens a signal.
+
+// The rain rate is in mm/h. k and alpha are the coefficients of ITU-R P.838, for the link's
+// frequency and polarization. Two zones are the same only if all four fields are.
+pub data Zone { name: Text, rain_rate: F64, k: F64, alpha: F64 }
+
+// Returns the attenuation in dB/km, which is k * rain_rate ^ alpha. Returns none if one of those
+// figures is negative or isn't finite, or if the attenuation overflows.
+pub fn Zone.specific_attenuation(self) -> F64? {
+  if not (is_amount(@rain_rate) and is_amount(@k) and is_amount(@alpha)) { return none }
+
+  // 0 ^ 0 is 1, which would give a dry zone an attenuation of k.
+  if @rain_rate == 0 { return 0.0 }
+  attenuation = @k * @rain_rate.pow(@alpha)
+  if is_amount(attenuation) { attenuation } else { none }
+}
+
+fn is_amount(figure: F64) -> Bool { figure.is_finite() and figure >= 0 }
