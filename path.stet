@@ -1,5 +1,7 @@
 // Measures a line of surveyed points, and finds the point at a distance along it.
 
+import ./problem { Problem }
+
 // A place on a flat map, in kilometres from any origin.
 pub data Point { east: F64, north: F64 }
 pub Point is vector
@@ -13,20 +15,9 @@ pub const millimetre: Km = 0.000001
 // The straight line between two surveyed points. Its start and end are distances along the path.
 pub data Leg { from: Point, to: Point, start: Km, end: Km } where 0 <= start < end
 
-pub type BadPath = point_not_finite(Int) | too_long
-
-pub BadPath is Shown {
-  fn text(self) -> Text {
-    match self {
-      :point_not_finite(index) => "the point at index {index} isn't finite"
-      :too_long => "the path is too long to measure in millimetres"
-    }
-  }
-}
-
 // Returns the path's legs in order, each starting where the one before it ends. Those of zero
 // length are left out.
-pub fn legs_of(points: [Point]) -> List<Leg> fails BadPath {
+pub fn legs_of(points: [Point]) -> List<Leg> fails Problem {
   if points.find_where(point => not point.is_finite()) is some(index) {
     fail :point_not_finite(index)
   }

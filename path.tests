@@ -1,4 +1,4 @@
-fn at(east: F64, north: F64) -> Point { Point { east, north } }
+import ./helpers { at }
 
 fn spans(points: [Point]) -> List<(Km, Km)> { legs_of(points).map(leg => (leg.start, leg.end)) }
 

@@ -1,0 +1,93 @@
+import ./helpers { at, coast, zone }
+import ./path { legs_of }
+
+// Describes each segment as its zone's name and its two ends.
+fn outline(points: [Point], tolerance: Tolerance, lookup: readonly fn(Point) -> Zone) -> Text {
+  split(legs_of(points), tolerance, lookup)
+    .map(segment => "{segment.zone.name} {F64(segment.start)}-{F64(segment.end)}")
+    .join(", ")
+}
+
+fn some_tolerance() -> Tolerance { each(0.001, 0.37, 1, 100, 9_000_000_000_000) }
+
+test "a path is split at the boundary, whatever the tolerance" {
+  expect outline([at(0, 0), at(10, 0)], some_tolerance(), coast) == "sea 0-4, land 4-10"
+}
+
+test "a slanting leg is split by its own length" {
+  expect outline([at(1, 0), at(7, 8)], some_tolerance(), coast) == "sea 0-5, land 5-10"
+}
+
+test "a corner inside a zone doesn't split it" {
+  expect outline([at(0, 0), at(3, 0), at(3, 5)], some_tolerance(), coast) == "sea 0-8"
+}
+
+test "a corner on a boundary starts the next segment" {
+  expect outline([at(0, 0), at(4, 0), at(7, 4)], some_tolerance(), coast) == "sea 0-4, land 4-9"
+}
+
+test "a path that ends on a boundary gets no segment beyond it" {
+  expect outline([at(0, 0), at(4, 0)], some_tolerance(), coast) == "sea 0-4"
+}
+
+test "a path that only touches a zone spends a millimetre in it" {
+  tolerance = some_tolerance()
+  expect outline([at(4, 0), at(0, 0)], tolerance, coast) == "land 0-0.000001, sea 0.000001-4"
+  expect outline([at(0, 0), at(4, 0), at(0, 0)], tolerance, coast)
+    == "sea 0-4, land 4-4.000001, sea 4.000001-8"
+}
+
+test "a path along a boundary is counted once, in the zone that owns the line" {
+  expect outline([at(4, 0), at(4, 9)], some_tolerance(), coast) == "land 0-9"
+}
+
+test "a zone as wide as the tolerance is found, wherever it is in a leg" {
+  shore = F64(each(1..72)) / 8
+  found = outline([at(0, 0), at(10, 0)], 0.5, point => {
+    if shore <= point.east < shore + 0.5 { zone("island", 30) } else { zone("sea", 8) }
+  })
+
+  expect found == "sea 0-{shore}, island {shore}-{shore + 0.5}, sea {shore + 0.5}-10"
+}
+
+test "a sliver that's missed counts toward the zone before it" {
+  found = outline([at(0, 0), at(10, 0)], 1, point => {
+    if 4.25 <= point.east < 4.5 { zone("beach", 30) } else { coast(point - 0.5) }
+  })
+
+  expect found == "sea 0-4.5, land 4.5-10"
+}
+
+test "zones that share a name but not a rain rate are kept apart" {
+  found = outline([at(0, 0), at(10, 0)], 1, point => zone("K", coast(point).rain_rate))
+  expect found == "K 0-4, K 4-10"
+}
+
+test "a rain rate that varies smoothly gets one segment for each step" {
+  segments = split(legs_of([at(0, 0), at(10, 0)]), 0.5, point => zone("slope", point.east))
+  expect segments.size == 21
+}
+
+test "a bad zone is reported with a point that's in it" {
+  legs = legs_of([at(0, 0), at(10, 0)])
+  expect split(legs, 1, point => zone("typo", 2.5 - point.east.floor())) fails Problem.bad_zone(
+    zone("typo", -0.5),
+    at(3, 0),
+  )
+  expect split(legs, 1, _ => zone("gap", F64.nan())) fails Problem.bad_zone(_, _)
+}
+
+data OffTheMap {}
+
+fn map_sheet(point: Point) -> Zone {
+  if not (0 <= point.east < 10) { fail OffTheMap {} }
+  coast(point)
+}
+
+test "the lookup's own failure reaches the caller" {
+  expect split(legs_of([at(0, 0), at(11, 0)]), some_tolerance(), map_sheet) fails OffTheMap {}
+}
+
+test "the lookup isn't asked about the far end, or anything beyond it" {
+  expect split(legs_of([at(0, 0), at(10, 0)]), some_tolerance(), map_sheet).size == 2
+}
