@@ -7,6 +7,7 @@ pub type Problem =
   | point_not_finite(Int)  // The point's index in the path.
   | too_long
   | bad_zone(Zone, Point)  // What the lookup answered, and where.
+  | attenuation_overflow
 
 pub Problem is Shown {
   fn text(self) -> Text {
@@ -15,6 +16,7 @@ pub Problem is Shown {
       :too_long => "the path is too long to measure in millimetres"
       :bad_zone(zone, point) => "zone {zone.name}, at {point.east} km east and {point.north} km "
         + "north, has a figure that's negative, not a number or too large"
+      :attenuation_overflow => "the total attenuation is too large for a float"
     }
   }
 }

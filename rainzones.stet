@@ -1,3 +1,62 @@
 // Works out how much rain weakens a microwave hop that crosses several rain climates.
+//
+//     hop = rainzones.analyze(points, 0.01, point => climate.zone_at(point))
+//     Console.print("{hop.total_attenuation} dB over {hop.length} km")
 
 pub module
+
+import ./path
+import ./problem
+import ./segments
+import ./zone
+
+// A place on a flat map, in kilometres east and north of any origin.
+pub type Point = path.Point
+
+// A distance in kilometres, exact to the millimetre.
+pub type Km = path.Km
+
+// The distance to within which changes of zone are found. It's a Km above zero.
+pub type Tolerance = segments.Tolerance
+
+// A name, a rain rate in mm/h, and the coefficients k and alpha.
+pub type Zone = zone.Zone
+
+// A stretch of the path in one zone, which includes its start but not its end.
+pub type Segment = segments.Segment
+
+pub type Problem = problem.Problem
+
+// A path that has been split into its rain zones.
+pub type Hop {
+  pub readonly length: Km,
+  pub readonly segments: List<Segment>,  // These are in order along the path.
+  pub readonly total_attenuation: F64,   // This is in dB.
+}
+
+// Splits the line through the points wherever the lookup's answer changes, and adds up the
+// attenuation. The lookup is asked once for every `tolerance` of the way, so a zone that the path
+// is in for less than that may be missed. If the lookup fails, so does this, with the same failure.
+pub fn analyze<E>(
+  points: [Point],
+  tolerance: Tolerance,
+  lookup: readonly fn(Point) -> Zone fails E,
+) -> Hop fails Problem | E {
+  legs = path.legs_of(points)
+  found = segments.split(legs, tolerance, lookup)
+  total_attenuation = found.sum(segment => segment.attenuation())
+  if not total_attenuation.is_finite() { fail Problem.attenuation_overflow }
+  Hop { length: legs.last()?.end else 0, segments: found, total_attenuation }
+}
+
+// Returns the attenuation in dB/km, averaged over the path. It's 0 for a path of zero length.
+pub fn Hop.average_attenuation(self) -> F64 {
+  if @length == 0 { 0.0 } else { @total_attenuation / F64(@length) }
+}
+
+// Returns the segment that has the point at this distance along the path. Returns none before the
+// path's start, and from its far end on.
+pub fn Hop.segment_at(self, distance: Km) -> read Segment? {
+  if distance < 0 { return none }
+  @segments.get(@segments.partition_point(segment => segment.end <= distance))
+}

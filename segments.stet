@@ -14,6 +14,9 @@ pub data Segment { start: Km, end: Km, zone: Zone, specific_attenuation: F64 }
 
 pub fn Segment.length(self) -> Km { @end - @start }
 
+// Returns the attenuation over the whole segment, in dB.
+pub fn Segment.attenuation(self) -> F64 { @specific_attenuation * F64(@length()) }
+
 pub fn Segment.has(self, distance: Km) -> Bool { @start <= distance < @end }
 
 // Returns the segments of a path, in order.

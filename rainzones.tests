@@ -1,0 +1,77 @@
+import ./helpers { at, coast }
+
+test "each segment is weighted by its length" {
+  hop = analyze([at(0, 0), at(10, 0)], 0.01, coast)
+  expect hop.length == 10
+  expect hop.segments.map(segment => (segment.length(), segment.specific_attenuation))
+    == [(4, 2.0), (6, 5.0)]
+  expect hop.total_attenuation == 38
+  expect hop.average_attenuation() == 3.8
+}
+
+test "a boundary point is in the segment that starts there" {
+  hop = analyze([at(0, 0), at(10, 0)], 0.01, coast)
+  expect hop.segment_at(-0.000001) is none
+  expect hop.segment_at(0)?.start == 0
+  expect hop.segment_at(3.999999)?.start == 0
+  expect hop.segment_at(4)?.start == 4
+  expect hop.segment_at(9.999999)?.start == 4
+  expect hop.segment_at(10) is none
+}
+
+test "surveying more points on the same line changes nothing" {
+  plain = analyze([at(0, 0), at(10, 0)], 0.3, coast)
+  detailed = analyze([at(0, 0), at(1, 0), at(4, 0), at(4, 0), at(10, 0)], 0.3, coast)
+  expect detailed == plain
+}
+
+port Climate {
+  zone_at(point: Point) readonly -> Zone
+}
+
+test "a path of zero length has no attenuation, and the lookup isn't asked" {
+  hop = analyze(List.filled(each(0..4), at(7, -2)), 0.01, Climate.zone_at)
+  expect hop.length == 0 and hop.segments.is_empty()
+  expect hop.total_attenuation == 0 and hop.average_attenuation() == 0
+  expect Climate.zone_at never called
+}
+
+type Coast {}
+
+Coast is Climate {
+  fn zone_at(self, point: Point) -> Zone { coast(point) }
+}
+
+test "the lookup is asked once a step, and a few more times for a boundary"
+    with Climate = Coast {} {
+  expect analyze([at(0, 0), at(10, 0)], 1, Climate.zone_at).total_attenuation == 38
+
+  // That's the first point, ten steps, and 20 halvings of a million millimetres.
+  expect Climate.zone_at.calls.size <= 1 + 10 + 20
+}
+
+test "a bad point is refused before the lookup is asked" {
+  expect analyze(
+    [at(0, 0), at(1, 0), at(F64.nan(), 0)],
+    1,
+    Climate.zone_at,
+  ) fails Problem.point_not_finite(2)
+  expect Climate.zone_at never called
+}
+
+test "a total that overflows is refused" {
+  expect analyze(
+    [at(0, 0), at(10, 0)],
+    1,
+    _ => helpers.zone("flood", 1e308),
+  ) fails Problem.attenuation_overflow
+}
+
+fn message(problem: Problem) -> Text { "{problem}" }
+
+test message {
+  :point_not_finite(2)                         => "the point at index 2 isn't finite"
+  :too_long                                    => "the path is too long to measure in millimetres"
+  :attenuation_overflow                        => "the total attenuation is too large for a float"
+  :bad_zone(helpers.zone("K", -1), at(3, 4.5)) => "zone K, at 3 km east and 4.5 km north, has a figure that's negative, not a number or too large"
+}
