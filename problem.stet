@@ -16,7 +16,7 @@ pub Problem is Shown {
       :too_long => "the path is too long to measure in millimetres"
       :bad_zone(zone, point) => "zone {zone.name}, at {point.east} km east and {point.north} km "
         + "north, has a figure that's negative, not a number or too large"
-      :attenuation_overflow => "the total attenuation is too large for a float"
+      :attenuation_overflow => "the attenuation is too large for a float"
     }
   }
 }

@@ -30,8 +30,9 @@ pub type Problem = problem.Problem
 // A path that has been split into its rain zones.
 pub type Hop {
   pub readonly length: Km,
-  pub readonly segments: List<Segment>,  // These are in order along the path.
-  pub readonly total_attenuation: F64,   // This is in dB.
+  pub readonly segments: List<Segment>,   // These are in order along the path.
+  pub readonly total_attenuation: F64,    // This is in dB.
+  pub readonly average_attenuation: F64,  // This is in dB/km, and 0 if the length is.
 }
 
 // Splits the line through the points wherever the lookup's answer changes, and adds up the
@@ -44,14 +45,14 @@ pub fn analyze<E>(
 ) -> Hop fails Problem | E {
   legs = path.legs_of(points)
   found = segments.split(legs, tolerance, lookup)
+  length = legs.last()?.end else 0
   total_attenuation = found.sum(segment => segment.attenuation())
-  if not total_attenuation.is_finite() { fail Problem.attenuation_overflow }
-  Hop { length: legs.last()?.end else 0, segments: found, total_attenuation }
-}
+  average_attenuation = if length == 0 { 0.0 } else { total_attenuation / F64(length) }
+  if not (total_attenuation.is_finite() and average_attenuation.is_finite()) {
+    fail Problem.attenuation_overflow
+  }
 
-// Returns the attenuation in dB/km, averaged over the path. It's 0 for a path of zero length.
-pub fn Hop.average_attenuation(self) -> F64 {
-  if @length == 0 { 0.0 } else { @total_attenuation / F64(@length) }
+  Hop { length, segments: found, total_attenuation, average_attenuation }
 }
 
 // Returns the segment that has the point at this distance along the path. Returns none before the

@@ -6,7 +6,7 @@ test "each segment is weighted by its length" {
   expect hop.segments.map(segment => (segment.length(), segment.specific_attenuation))
     == [(4, 2.0), (6, 5.0)]
   expect hop.total_attenuation == 38
-  expect hop.average_attenuation() == 3.8
+  expect hop.average_attenuation == 3.8
 }
 
 test "a boundary point is in the segment that starts there" {
@@ -32,7 +32,7 @@ port Climate {
 test "a path of zero length has no attenuation, and the lookup isn't asked" {
   hop = analyze(List.filled(each(0..4), at(7, -2)), 0.01, Climate.zone_at)
   expect hop.length == 0 and hop.segments.is_empty()
-  expect hop.total_attenuation == 0 and hop.average_attenuation() == 0
+  expect hop.total_attenuation == 0 and hop.average_attenuation == 0
   expect Climate.zone_at never called
 }
 
@@ -67,11 +67,17 @@ test "a total that overflows is refused" {
   ) fails Problem.attenuation_overflow
 }
 
+test "an average that overflows by rounding is refused, though the total fits" {
+  expect analyze([at(0, 0), at(0.000011, 0)], 1, point => {
+    Zone { name: "{point.east > 0}", rain_rate: F64.max_value(), k: 1, alpha: 1 }
+  }) fails Problem.attenuation_overflow
+}
+
 fn message(problem: Problem) -> Text { "{problem}" }
 
 test message {
   :point_not_finite(2)                         => "the point at index 2 isn't finite"
   :too_long                                    => "the path is too long to measure in millimetres"
-  :attenuation_overflow                        => "the total attenuation is too large for a float"
+  :attenuation_overflow                        => "the attenuation is too large for a float"
   :bad_zone(helpers.zone("K", -1), at(3, 4.5)) => "zone K, at 3 km east and 4.5 km north, has a figure that's negative, not a number or too large"
 }

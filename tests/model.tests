@@ -131,7 +131,7 @@ test "no points and no zone give an attenuation that's negative or isn't finite"
   zone: Zone,
 ) {
   hop = rainzones.analyze(points, 1_000_000_000_000, _ => zone) catch _ { return }
-  for figure in [hop.total_attenuation, hop.average_attenuation()] {
+  for figure in [hop.total_attenuation, hop.average_attenuation] {
     expect figure.is_finite() and figure >= 0
   }
 }
