@@ -18,12 +18,16 @@ pub data Leg { from: Point, to: Point, start: Km, end: Km } where 0 <= start < e
 // Returns the path's legs in order, each starting where the one before it ends. Those of zero
 // length are left out.
 pub fn legs_of(points: [Point]) -> List<Leg> fails Problem {
+  claim if succeeds { are_joined(result) }
+
   if points.find_where(point => not point.is_finite()) is some(index) {
     fail :point_not_finite(index)
   }
 
   var legs = List<Leg>(), travelled = 0.0, start: Km = 0
   for index in 1..points.size {
+    invariant are_joined(legs) and start == (legs.last()?.end else 0)
+
     (from, to) = (points[index - 1], points[index])
     travelled += (to - from).length()
 
@@ -36,6 +40,13 @@ pub fn legs_of(points: [Point]) -> List<Leg> fails Problem {
   }
 
   legs
+}
+
+// The first leg starts at 0, and each of the others where the one before it ends.
+pub spec fn are_joined(legs: [Leg]) -> Bool {
+  every index, leg in legs {
+    leg.start == if index == 0 { 0 } else { legs[index - 1].end }
+  }
 }
 
 // Returns the point of this leg that's at a distance along the whole path.

@@ -5,6 +5,8 @@
 
 pub module
 
+must not panic
+
 import ./path
 import ./problem
 import ./segments
@@ -34,6 +36,8 @@ pub type Hop {
   pub readonly total_attenuation: F64,    // This is in dB.
   pub readonly average_attenuation: F64,  // This is in dB/km, and 0 if the length is.
 }
+  claim segments.covers(@segments, @length)
+  claim @segments.sum(segment => segment.end.units - segment.start.units) == @length.units
 
 // Splits the line through the points wherever the lookup's answer changes, and adds up the
 // attenuation. The lookup is asked once for every `tolerance` of the way, so a zone that the path
@@ -52,12 +56,19 @@ pub fn analyze<E>(
     fail Problem.attenuation_overflow
   }
 
+  proof segments.lengths_add_up(found, length)
   Hop { length, segments: found, total_attenuation, average_attenuation }
 }
 
 // Returns the segment that has the point at this distance along the path. Returns none before the
 // path's start, and from its far end on.
 pub fn Hop.segment_at(self, distance: Km) -> read Segment? {
+  claim (result is not none) == (0 <= distance < @length)
+  claim if result is some(segment) { segment.start <= distance < segment.end }
+  claim @segments.count(segment => segment.start <= distance < segment.end)
+    == if result is none { 0 } else { 1 }
+
+  proof segments.has_one_owner(@segments, @length, distance)
   if distance < 0 { return none }
   @segments.get(@segments.partition_point(segment => segment.end <= distance))
 }

@@ -1,6 +1,6 @@
 // Splits a path into segments where it crosses from one rain zone to another.
 
-import ./path { Km, Leg, Point, millimetre }
+import ./path { Km, Leg, Point, are_joined, millimetre }
 import ./problem { Problem }
 import ./zone { Zone }
 
@@ -19,14 +19,29 @@ pub fn Segment.attenuation(self) -> F64 { @specific_attenuation * F64(@length())
 
 pub fn Segment.has(self, distance: Km) -> Bool { @start <= distance < @end }
 
+// The segments run from 0 to the length, each starting where the one before it ends.
+pub spec fn covers(segments: [Segment], length: Km) -> Bool {
+  (segments.last()?.end else 0) == length and every index, segment in segments {
+    segment.start == if index == 0 { 0 } else { segments[index - 1].end }
+  }
+}
+
 // Returns the segments of a path, in order.
 pub fn split<E>(
   legs: [Leg],
   tolerance: Tolerance,
   lookup: readonly fn(Point) -> Zone fails E,
 ) -> List<Segment> fails Problem | E {
+  proved require are_joined(legs)
+  claim if succeeds { covers(result, legs.last()?.end else 0) }
+
   var segments = List<Segment>()
-  for leg in legs { walk(leg, tolerance, lookup, edit segments) }
+  for index, leg in legs {
+    invariant covers(segments, legs[..index].last()?.end else 0)
+
+    walk(leg, tolerance, lookup, edit segments)
+  }
+
   segments
 }
 
@@ -41,8 +56,14 @@ fn walk<E>(
   lookup: readonly fn(Point) -> Zone fails E,
   edit segments: List<Segment>,
 ) fails Problem | E {
+  proved require covers(segments, leg.start)
+  claim if succeeds { covers(segments, leg.end) }
+
   var start = leg.start
   while start < leg.end {
+    invariant leg.start <= start <= leg.end and covers(segments, start)
+    decreases (leg.end - start).units
+
     // The first step covers only the surveyed point, so that the lookup is asked about it too.
     step = if start == leg.start { millimetre } else { min(tolerance, leg.end - start) }
     end = start + step
@@ -66,12 +87,40 @@ fn walk<E>(
 // zone.
 fn find_entry<E>(start: Km, end: Km, is_inside: readonly fn(Km) -> Bool fails E) -> Km fails E {
   require 0 <= start < end
+  claim if succeeds { start <= result < end }
 
   var low = start, high = end - millimetre
   while low < high {
+    invariant start <= low <= high < end
+    decreases (high - low).units
+
     middle = low + (high - low).div(2, :down)
     if is_inside(middle) { high = middle } else { low = middle + millimetre }
   }
 
   high
+}
+
+// Segments that cover a path add up to its length.
+pub proof fn lengths_add_up(segments: [Segment], length: Km) {
+  require covers(segments, length)
+  claim segments.sum(segment => segment.end.units - segment.start.units) == length.units
+
+  if segments.last() is some(last) { lengths_add_up(segments[..segments.size - 1], last.start) }
+}
+
+// Segments that cover a path are in order, and each of its points is in exactly one of them.
+pub proof fn has_one_owner(segments: [Segment], length: Km, distance: Km) {
+  require covers(segments, length)
+  claim every segment in segments { segment.end <= length }
+  claim every later in 0..segments.size {
+    every earlier in 0..later { segments[earlier].end <= segments[later].start }
+  }
+
+  claim segments.count(segment => segment.start <= distance < segment.end)
+    == if 0 <= distance < length { 1 } else { 0 }
+
+  if segments.last() is some(last) {
+    has_one_owner(segments[..segments.size - 1], last.start, distance)
+  }
 }

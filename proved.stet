@@ -1,0 +1,14 @@
+// This file is only here for its proofs, and the package's users can't import it.
+import ./rainzones { Hop, Point, Tolerance, Zone }
+
+// A proof knows nothing about a port's answers, so this stands for any lookup, even one that
+// contradicts itself.
+pub port Climate {
+  zone_at(point: Point) readonly -> Zone
+}
+
+pub fn analyze_any_climate(points: [Point], tolerance: Tolerance) -> Hop uses Climate {
+  claim terminates
+
+  rainzones.analyze(points, tolerance, Climate.zone_at)
+}
