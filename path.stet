@@ -12,6 +12,13 @@ pub type Km = Decimal(6)
 
 pub const millimetre: Km = 0.000001
 
+// Converts a length to a float. The prover can follow this, unlike `F64(length)`.
+pub fn in_kilometres(length: Km) -> F64 {
+  claim if length > 0 { result > 0 and result.is_finite() }
+
+  F64(length.units) / 1e6
+}
+
 // The straight line between two surveyed points. Its start and end are distances along the path.
 pub data Leg { from: Point, to: Point, start: Km, end: Km } where 0 <= start < end
 
@@ -19,6 +26,7 @@ pub data Leg { from: Point, to: Point, start: Km, end: Km } where 0 <= start < e
 // length are left out.
 pub fn legs_of(points: [Point]) -> List<Leg> fails Problem {
   claim if succeeds { are_joined(result) }
+  claim if succeeds and goes_nowhere(points) { result.is_empty() }
 
   if points.find_where(point => not point.is_finite()) is some(index) {
     fail :point_not_finite(index)
@@ -27,8 +35,10 @@ pub fn legs_of(points: [Point]) -> List<Leg> fails Problem {
   var legs = List<Leg>(), travelled = 0.0, start: Km = 0
   for index in 1..points.size {
     invariant are_joined(legs) and start == (legs.last()?.end else 0)
+    invariant if goes_nowhere(points) { legs.is_empty() }
 
     (from, to) = (points[index - 1], points[index])
+    if from == to { continue }
     travelled += (to - from).length()
 
     // Rounding the running total, and not each leg, keeps many short legs from adding up an error.
@@ -47,6 +57,10 @@ pub spec fn are_joined(legs: [Leg]) -> Bool {
   every index, leg in legs {
     leg.start == if index == 0 { 0 } else { legs[index - 1].end }
   }
+}
+
+pub spec fn goes_nowhere(points: [Point]) -> Bool {
+  every index in 1..points.size { points[index - 1] == points[index] }
 }
 
 // Returns the point of this leg that's at a distance along the whole path.

@@ -1,4 +1,5 @@
 // This file is only here for its proofs, and the package's users can't import it.
+import ./path { goes_nowhere }
 import ./rainzones { Hop, Point, Tolerance, Zone }
 
 // A proof knows nothing about a port's answers, so this stands for any lookup, even one that
@@ -9,6 +10,10 @@ pub port Climate {
 
 pub fn analyze_any_climate(points: [Point], tolerance: Tolerance) -> Hop uses Climate {
   claim terminates
+  claim if succeeds and result.length == 0 { Climate.zone_at never called }
+  claim if goes_nowhere(points) {
+    Climate.zone_at never called and if succeeds { result.length == 0 }
+  }
 
   rainzones.analyze(points, tolerance, Climate.zone_at)
 }

@@ -38,6 +38,12 @@ pub type Hop {
 }
   claim segments.covers(@segments, @length)
   claim @segments.sum(segment => segment.end.units - segment.start.units) == @length.units
+  claim @total_attenuation == segments.weighted_sum(@segments)
+  claim @average_attenuation
+    == if @length == 0 { 0.0 } else { @total_attenuation / (F64(@length.units) / 1e6) }
+  claim if @length == 0 { @total_attenuation == 0 }
+  claim @total_attenuation.is_finite() and @average_attenuation.is_finite()
+  claim @total_attenuation >= 0 and @average_attenuation >= 0
 
 // Splits the line through the points wherever the lookup's answer changes, and adds up the
 // attenuation. The lookup is asked once for every `tolerance` of the way, so a zone that the path
@@ -50,8 +56,13 @@ pub fn analyze<E>(
   legs = path.legs_of(points)
   found = segments.split(legs, tolerance, lookup)
   length = legs.last()?.end else 0
-  total_attenuation = found.sum(segment => segment.attenuation())
-  average_attenuation = if length == 0 { 0.0 } else { total_attenuation / F64(length) }
+  total_attenuation = segments.total_attenuation(found)
+  average_attenuation = if length == 0 {
+    0.0
+  } else {
+    total_attenuation / path.in_kilometres(length)
+  }
+
   if not (total_attenuation.is_finite() and average_attenuation.is_finite()) {
     fail Problem.attenuation_overflow
   }

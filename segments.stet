@@ -1,6 +1,6 @@
 // Splits a path into segments where it crosses from one rain zone to another.
 
-import ./path { Km, Leg, Point, are_joined, millimetre }
+import ./path { Km, Leg, Point, are_joined, in_kilometres, millimetre }
 import ./problem { Problem }
 import ./zone { Zone }
 
@@ -10,12 +10,16 @@ pub type Tolerance = Km where it > 0
 // A stretch of the path in one zone. It includes its start but not its end, which are distances
 // along the path. Its specific attenuation is in dB/km.
 pub data Segment { start: Km, end: Km, zone: Zone, specific_attenuation: F64 }
-  where 0 <= start < end
+  where 0 <= start < end and specific_attenuation >= 0 and specific_attenuation.is_finite()
 
 pub fn Segment.length(self) -> Km { @end - @start }
 
 // Returns the attenuation over the whole segment, in dB.
-pub fn Segment.attenuation(self) -> F64 { @specific_attenuation * F64(@length()) }
+pub fn Segment.attenuation(self) -> F64 {
+  claim result >= 0
+
+  @specific_attenuation * in_kilometres(@length())
+}
 
 pub fn Segment.has(self, distance: Km) -> Bool { @start <= distance < @end }
 
@@ -99,6 +103,28 @@ fn find_entry<E>(start: Km, end: Km, is_inside: readonly fn(Km) -> Bool fails E)
   }
 
   high
+}
+
+// Returns the attenuation over all the segments, in dB. It's infinite if it overflows.
+pub fn total_attenuation(segments: [Segment]) -> F64 {
+  claim result >= 0
+  claim identical(result, weighted_sum(segments))
+
+  var total = 0.0
+  for index, segment in segments {
+    invariant total >= 0 and identical(total, weighted_sum(segments[..index]))
+
+    total += segment.attenuation()
+  }
+
+  total
+}
+
+// Each segment's specific attenuation times its length, added up in order.
+pub spec fn weighted_sum(segments: [Segment]) -> F64 {
+  last = segments.last() else return 0.0
+  weighted_sum(segments[..segments.size - 1])
+    + last.specific_attenuation * (F64(last.end.units - last.start.units) / 1e6)
 }
 
 // Segments that cover a path add up to its length.

@@ -7,6 +7,8 @@ pub data Zone { name: Text, rain_rate: F64, k: F64, alpha: F64 }
 // Returns the attenuation in dB/km, which is k * rain_rate ^ alpha. Returns none if one of those
 // figures is negative or isn't finite, or if the attenuation overflows.
 pub fn Zone.specific_attenuation(self) -> F64? {
+  claim if result is some(attenuation) { attenuation >= 0 and attenuation.is_finite() }
+
   if not (is_amount(@rain_rate) and is_amount(@k) and is_amount(@alpha)) { return none }
 
   // 0 ^ 0 is 1, which would give a dry zone an attenuation of k.
