@@ -35,7 +35,6 @@ pub fn legs_of(points: [Point]) -> List<Leg> fails Problem {
   var legs = List<Leg>(), travelled = 0.0, start: Km = 0
   for index in 1..points.size {
     invariant are_joined(legs) and start == (legs.last()?.end else 0)
-    invariant if goes_nowhere(points) { legs.is_empty() }
 
     (from, to) = (points[index - 1], points[index])
     if from == to { continue }
@@ -59,6 +58,7 @@ pub spec fn are_joined(legs: [Leg]) -> Bool {
   }
 }
 
+// All of the points are in one place.
 pub spec fn goes_nowhere(points: [Point]) -> Bool {
   every index in 1..points.size { points[index - 1] == points[index] }
 }

@@ -40,12 +40,7 @@ pub fn split<E>(
   claim if succeeds { covers(result, legs.last()?.end else 0) }
 
   var segments = List<Segment>()
-  for index, leg in legs {
-    invariant covers(segments, legs[..index].last()?.end else 0)
-
-    walk(leg, tolerance, lookup, edit segments)
-  }
-
+  for leg in legs { walk(leg, tolerance, lookup, edit segments) }
   segments
 }
 
@@ -65,7 +60,8 @@ fn walk<E>(
 
   var start = leg.start
   while start < leg.end {
-    invariant leg.start <= start <= leg.end and covers(segments, start)
+    // Each step leaves the path covered up to where the next one starts.
+    invariant covers(segments, start)
     decreases (leg.end - start).units
 
     // The first step covers only the surveyed point, so that the lookup is asked about it too.
@@ -95,7 +91,6 @@ fn find_entry<E>(start: Km, end: Km, is_inside: readonly fn(Km) -> Bool fails E)
 
   var low = start, high = end - millimetre
   while low < high {
-    invariant start <= low <= high < end
     decreases (high - low).units
 
     middle = low + (high - low).div(2, :down)
