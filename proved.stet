@@ -2,17 +2,21 @@
 import ./path { goes_nowhere }
 import ./rainzones { Hop, Point, Tolerance, Zone }
 
+pub data NoData {}
+
 // A proof knows nothing about a port's answers, so this stands for any lookup, even one that
-// contradicts itself.
+// fails or contradicts itself.
 pub port Climate {
-  zone_at(point: Point) readonly -> Zone
+  zone_at(point: Point) readonly -> Zone fails NoData
 }
 
 pub fn analyze_any_climate(points: [Point], tolerance: Tolerance) -> Hop uses Climate {
   claim terminates
   claim if succeeds and result.length == 0 { Climate.zone_at never called }
-  claim if goes_nowhere(points) {
-    Climate.zone_at never called and if succeeds { result.length == 0 }
+  claim if goes_nowhere(points) { Climate.zone_at never called }
+  claim if goes_nowhere(points)
+      and points.all(point => point.east.is_finite() and point.north.is_finite()) {
+    succeeds and result.length == 0
   }
 
   rainzones.analyze(points, tolerance, Climate.zone_at)

@@ -37,7 +37,7 @@ pub type Hop {
   pub readonly average_attenuation: F64,  // This is in dB/km, and 0 if the length is.
 }
   claim segments.covers(@segments, @length)
-  claim @segments.sum(segment => segment.end.units - segment.start.units) == @length.units
+  claim @segments.sum(segment => segment.length().units) == @length.units
   claim @total_attenuation == segments.weighted_sum(@segments)
   claim @average_attenuation
     == if @length == 0 { 0.0 } else { @total_attenuation / (F64(@length.units) / 1e6) }

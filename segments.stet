@@ -125,7 +125,7 @@ pub spec fn weighted_sum(segments: [Segment]) -> F64 {
 // Segments that cover a path add up to its length.
 pub proof fn lengths_add_up(segments: [Segment], length: Km) {
   require covers(segments, length)
-  claim segments.sum(segment => segment.end.units - segment.start.units) == length.units
+  claim segments.sum(segment => segment.length().units) == length.units
 
   if segments.last() is some(last) { lengths_add_up(segments[..segments.size - 1], last.start) }
 }
