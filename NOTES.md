@@ -9,7 +9,7 @@
 ## Rules that always hold
 1. The segments' lengths add up to the path's length, exactly.
 2. Every point before the path's far end is in exactly one segment. A boundary point is in the segment that starts there.
-3. Every change of zone is found to within the distance that I stated, and no zone that the path stays in for that distance is missed.
+3. No zone that the path stays in for my stated distance is missed, and its two ends are found to within that distance.
 4. The total attenuation is the sum of each segment's length times its specific attenuation.
 5. A path of zero length has zero attenuation, and my lookup is never asked about it.
 6. Bad points or bad climate data give me a failure, and never a negative, infinite or NaN attenuation.
