@@ -63,6 +63,23 @@ test "zones that share a name but not a rain rate are kept apart" {
   expect found == "K 0-4, K 4-10"
 }
 
+test "zones that differ in just one field are kept apart" {
+  west = zone("K", 8)
+  east = each(
+    Zone { ..west, name: "L" },
+    Zone { ..west, rain_rate: 20 },
+    Zone { ..west, k: 0.5 },
+    Zone { ..west, alpha: 2 },
+  )
+
+  // The zone changes back too, so the step and the bisection each have to tell the two apart.
+  found = split(legs_of([at(0, 0), at(10, 0)]), 1, point => {
+    if 3.5 <= point.east < 6.5 { east } else { west }
+  })
+
+  expect found.map(segment => (segment.end, segment.zone)) == [(3.5, west), (6.5, east), (10, west)]
+}
+
 test "a rain rate that varies smoothly gets one segment for each step" {
   segments = split(legs_of([at(0, 0), at(10, 0)]), 0.5, point => zone("slope", point.east))
   expect segments.size == 21
