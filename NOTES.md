@@ -3,7 +3,7 @@
 ## Open questions about the spec
 - **Is the "path-averaged attenuation" in dB or in dB/km?** A hop gives both: the total in dB, and that total divided by the path's length.
 - **Should a long hop get a path reduction factor,** as in ITU-R P.530? The spec says that the total is the length-weighted sum, so none is applied. The total is what the hop loses if every zone has its rain rate at once.
-- **What about a zone that the path is in for less than the stated distance?** A lookup only answers about single points, so such a sliver can lie between two of them. It may be missed, and its length then counts toward the zone before it.
+- **What about a zone that the path is in for less than the stated distance?** A lookup only answers about single points, so such a sliver can lie between two of them. It may be missed, and its length then counts toward the zone before it. Bad data in a sliver is refused if the lookup is asked about it, and otherwise goes unseen.
 - **Does the path's far end belong to a segment?** Taken as no: the last segment is half-open like the rest.
 
 ## Rules that always hold

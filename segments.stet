@@ -74,7 +74,7 @@ fn walk<E>(
       last.end = end
     } else {
       specific_attenuation = zone.specific_attenuation() else fail :bad_zone(zone, point)
-      boundary = find_entry(start, end, distance => lookup(leg.point_at(distance)) == zone)
+      boundary = find_entry(leg, start, end, zone, lookup)
       if edit segments.last() is some(last) { last.end = boundary }
       segments.push(Segment { start: boundary, end, zone, specific_attenuation })
     }
@@ -85,8 +85,14 @@ fn walk<E>(
 
 // Bisects a step whose last millimetre is inside a zone, for a distance at which it enters the
 // zone.
-fn find_entry<E>(start: Km, end: Km, is_inside: readonly fn(Km) -> Bool fails E) -> Km fails E {
-  require 0 <= start < end
+fn find_entry<E>(
+  leg: Leg,
+  start: Km,
+  end: Km,
+  zone: Zone,
+  lookup: readonly fn(Point) -> Zone fails E,
+) -> Km fails Problem | E {
+  require leg.start <= start < end <= leg.end
   claim if succeeds { start <= result < end }
 
   var low = start, high = end - millimetre
@@ -94,7 +100,15 @@ fn find_entry<E>(start: Km, end: Km, is_inside: readonly fn(Km) -> Bool fails E)
     decreases (high - low).units
 
     middle = low + (high - low).div(2, :down)
-    if is_inside(middle) { high = middle } else { low = middle + millimetre }
+    point = leg.point_at(middle)
+    answer = lookup(point)
+    if answer == zone {
+      high = middle
+    } else {
+      // This answer gets no segment, but if it's bad then part of the path has no known rain.
+      if answer.specific_attenuation() is none { fail :bad_zone(answer, point) }
+      low = middle + millimetre
+    }
   }
 
   high

@@ -94,6 +94,15 @@ test "a bad zone is reported with a point that's in it" {
   expect split(legs, 1, _ => zone("gap", F64.nan())) fails Problem.bad_zone(_, _)
 }
 
+test "a bad answer that's met while a boundary is narrowed down is refused" {
+  bad = each(zone("gap", F64.nan()), zone("typo", -1), Zone { ..zone("flood", 1e200), alpha: 2 })
+  expect split(legs_of([at(0, 0), at(10, 0)]), 1, point => {
+    if 4.2 <= point.east < 4.9 { bad } else { coast(point - 0.5) }
+  }) fails Problem.bad_zone(answer, point)
+    and answer.name == bad.name
+    and 4.2 <= point.east < 4.9
+}
+
 data OffTheMap {}
 
 fn map_sheet(point: Point) -> Zone {
