@@ -64,8 +64,15 @@ fn walk<E>(
     invariant covers(segments, start)
     decreases (leg.end - start).units
 
-    // The first step covers only the surveyed point, so that the lookup is asked about it too.
-    step = if start == leg.start { millimetre } else { min(tolerance, leg.end - start) }
+    // The first step covers only the surveyed point, so that the lookup is asked about it too. If a
+    // zone starts there, the second is as short, since the path may only touch that zone.
+    may_be_touch = start - leg.start == millimetre and segments.last()?.start == leg.start
+    step = if start == leg.start or may_be_touch {
+      millimetre
+    } else {
+      min(tolerance, leg.end - start)
+    }
+
     end = start + step
     point = leg.point_at(end - millimetre)
     zone = lookup(point)

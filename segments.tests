@@ -37,6 +37,18 @@ test "a path that only touches a zone spends a millimetre in it" {
     == "sea 0-4, land 4-4.000001, sea 4.000001-8"
 }
 
+// The land starts at 4 km east, and there's more of it beyond a channel that's 750 m wide.
+fn channel(point: Point) -> Zone {
+  if 3.25 <= point.east < 4 { zone("sea", 8) } else { zone("land", 20) }
+}
+
+test "a zone that's only touched isn't stretched over a sliver after it" {
+  expect outline([at(0, 0), at(4, 0), at(0, 0)], 1, channel)
+    == "land 0-3.25, sea 3.25-4, land 4-4.000001, sea 4.000001-4.750001, land 4.750001-8"
+  expect outline([at(4, 0), at(0, 0)], 1, channel)
+    == "land 0-0.000001, sea 0.000001-0.750001, land 0.750001-4"
+}
+
 test "a path along a boundary is counted once, in the zone that owns the line" {
   expect outline([at(4, 0), at(4, 9)], some_tolerance(), coast) == "land 0-9"
 }
@@ -82,14 +94,16 @@ test "zones that differ in just one field are kept apart" {
 
 test "a rain rate that varies smoothly gets one segment for each step" {
   segments = split(legs_of([at(0, 0), at(10, 0)]), 0.5, point => zone("slope", point.east))
-  expect segments.size == 21
+
+  // Those are the first two millimetres, and 20 steps.
+  expect segments.size == 2 + 20
 }
 
 test "a bad zone is reported with a point that's in it" {
   legs = legs_of([at(0, 0), at(10, 0)])
   expect split(legs, 1, point => zone("typo", 2.5 - point.east.floor())) fails Problem.bad_zone(
     zone("typo", -0.5),
-    at(3, 0),
+    at(3.000001, 0),
   )
   expect split(legs, 1, _ => zone("gap", F64.nan())) fails Problem.bad_zone(_, _)
 }

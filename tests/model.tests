@@ -88,6 +88,24 @@ test "each point gets a zone that the path was in less than the tolerance before
   }
 }
 
+test "a zone that's only touched at the start or a corner gets one millimetre" (
+  bands: Bands,
+  stops: Stops,
+  tolerance: Millimetres,
+) {
+  kinds = true_kinds(bands, stops)
+  hop = hop_along(bands, stops, tolerance)
+  for count in 1..stops.size {
+    corner = true_kinds(bands, stops[..count]).size
+    kind = kinds.get(corner) else continue
+    if kinds.get(corner - 1) != kind and kinds.get(corner + 1) != kind {
+      expect hop.segment_at(Km.units(corner)) is some(segment)
+        and (segment.start.units, segment.end.units, segment.zone)
+          == (corner, corner + 1, zone_of(kind))
+    }
+  }
+}
+
 type Coordinate = Int where -20 <= it <= 20
 type Corners = List<(Coordinate, Coordinate)> where it.size <= 5
 
