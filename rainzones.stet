@@ -38,6 +38,7 @@ pub type Hop {
 }
   claim segments.covers(@segments, @length)
   claim @segments.sum(segment => segment.length().units) == @length.units
+  claim segments.follow_power_law(@segments)
   claim @total_attenuation == segments.weighted_sum(@segments)
   claim @average_attenuation
     == if @length == 0 { 0.0 } else { @total_attenuation / (F64(@length.units) / 1e6) }

@@ -2,7 +2,7 @@
 
 import ./path { Km, Leg, Point, are_joined, in_kilometres, millimetre }
 import ./problem { Problem }
-import ./zone { Zone }
+import ./zone { Zone, is_sound, power_law }
 
 // The longest step that's taken between two calls of the lookup.
 pub type Tolerance = Km where it > 0
@@ -12,11 +12,16 @@ pub type Tolerance = Km where it > 0
 pub data Segment { start: Km, end: Km, zone: Zone, specific_attenuation: F64 }
   where 0 <= start < end and specific_attenuation >= 0 and specific_attenuation.is_finite()
 
-pub fn Segment.length(self) -> Km { @end - @start }
+pub fn Segment.length(self) -> Km {
+  claim result.units == @end.units - @start.units
+
+  @end - @start
+}
 
 // Returns the attenuation over the whole segment, in dB.
 pub fn Segment.attenuation(self) -> F64 {
   claim result >= 0
+  claim result == @specific_attenuation * (F64(@end.units - @start.units) / 1e6)
 
   @specific_attenuation * in_kilometres(@length())
 }
@@ -30,6 +35,13 @@ pub spec fn covers(segments: [Segment], length: Km) -> Bool {
   }
 }
 
+// Each segment has a sound zone, and that zone's specific attenuation.
+pub spec fn follow_power_law(segments: [Segment]) -> Bool {
+  every segment in segments {
+    is_sound(segment.zone) and segment.specific_attenuation == power_law(segment.zone)
+  }
+}
+
 // Returns the segments of a path, in order.
 pub fn split<E>(
   legs: [Leg],
@@ -38,6 +50,7 @@ pub fn split<E>(
 ) -> List<Segment> fails Problem | E {
   proved require are_joined(legs)
   claim if succeeds { covers(result, legs.last()?.end else 0) }
+  claim if succeeds { follow_power_law(result) }
 
   var segments = List<Segment>()
   for leg in legs { walk(leg, tolerance, lookup, edit segments) }
@@ -56,7 +69,9 @@ fn walk<E>(
   edit segments: List<Segment>,
 ) fails Problem | E {
   proved require covers(segments, leg.start)
+  proved require follow_power_law(segments)
   claim if succeeds { covers(segments, leg.end) }
+  claim if succeeds { follow_power_law(segments) }
 
   var start = leg.start
   while start < leg.end {
