@@ -2,6 +2,8 @@
 
 import ./problem { Problem }
 
+part proofs/path
+
 // A place on a flat map, in kilometres from any origin.
 pub data Point { east: F64, north: F64 }
 pub Point is vector
@@ -26,22 +28,34 @@ pub data Leg { from: Point, to: Point, start: Km, end: Km } where 0 <= start < e
 // length are left out.
 pub fn legs_of(points: [Point]) -> List<Leg> fails Problem {
   claim if succeeds { are_joined(result) }
-  claim if succeeds and goes_nowhere(points) { result.is_empty() }
+  claim if succeeds {
+    (result.last()?.end else 0).units == millimetres_along(points)
+  }
+
+  claim succeeds == (are_finite(points) and millimetres_along(points) is not none)
+  claim if goes_nowhere(points) and are_finite(points) { succeeds and result.is_empty() }
 
   if points.find_where(point => not point.is_finite()) is some(index) {
     fail :point_not_finite(index)
   }
 
+  proof if goes_nowhere(points) { nowhere_has_no_length(points) }
   var legs = List<Leg>(), travelled = 0.0, start: Km = 0
   for index in 1..points.size {
     invariant are_joined(legs) and start == (legs.last()?.end else 0)
+    invariant travelled >= 0
+      and identical(travelled, kilometres_along(points[..min(index, points.size)]))
+    invariant start.units == millimetres_along(points[..min(index, points.size)])
 
     (from, to) = (points[index - 1], points[index])
-    if from == to { continue }
     travelled += (to - from).length()
+    prove identical(travelled, kilometres_along(points[..index + 1]))
+    proof never_shrinks(points[..index + 1], index)
+    proof never_shrinks(points, index + 1)
 
     // Rounding the running total, and not each leg, keeps many short legs from adding up an error.
-    end = Km.from_float(travelled, :half_even) else fail :too_long
+    // The prover can follow this way of rounding, unlike `Km.from_float`.
+    end = Km.units((travelled * 1e6).round_half_even().to_int() else fail :too_long)
     if end > start {
       legs.push(Leg { from, to, start, end })
       start = end
@@ -51,11 +65,28 @@ pub fn legs_of(points: [Point]) -> List<Leg> fails Problem {
   legs
 }
 
+// The sum of the straight distances from each point to the next.
+pub spec fn kilometres_along(points: [Point]) -> F64 {
+  if points.size < 2 { return 0.0 }
+  (from, to) = (points[points.size - 2], points[points.size - 1])
+  (east, north) = (to.east - from.east, to.north - from.north)
+  kilometres_along(points[..points.size - 1]) + (east * east + north * north).sqrt()
+}
+
+// That sum to the nearest millimetre, or none if it's too long to count.
+pub spec fn millimetres_along(points: [Point]) -> Int? {
+  (kilometres_along(points) * 1e6).round_half_even().to_int()
+}
+
 // The first leg starts at 0, and each of the others where the one before it ends.
 pub spec fn are_joined(legs: [Leg]) -> Bool {
   every index, leg in legs {
     leg.start == if index == 0 { 0 } else { legs[index - 1].end }
   }
+}
+
+pub spec fn are_finite(points: [Point]) -> Bool {
+  every point in points { point.east.is_finite() and point.north.is_finite() }
 }
 
 // All of the points are in one place.

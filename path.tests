@@ -17,6 +17,12 @@ test "a path that goes nowhere has no legs" {
   expect spans([at(0, 0), at(0.0000004, 0)]).is_empty()
 }
 
+test "a length is rounded to the nearest millimetre" {
+  expect spans([at(0, 0), at(0.0000006, 0)]) == [(0, 0.000001)]
+  expect spans([at(0, 0), at(0, 2.0000014)]) == [(0, 2.000001)]
+  expect spans([at(0, 0), at(0, 2.0000016)]) == [(0, 2.000002)]
+}
+
 test "legs shorter than a millimetre still add up" {
   points = List.filled_by(1001, index => at(F64(index) * 0.0000003, 0))
   expect legs_of(points).last()?.end == 0.0003

@@ -1,5 +1,5 @@
 // This file is only here for its proofs, and the package's users can't import it.
-import ./path { goes_nowhere }
+import ./path { are_finite, goes_nowhere, millimetres_along }
 import ./rainzones { Hop, Point, Tolerance, Zone }
 
 pub data NoData {}
@@ -12,12 +12,10 @@ pub port Climate {
 
 pub fn analyze_any_climate(points: [Point], tolerance: Tolerance) -> Hop uses Climate {
   claim terminates
+  claim if succeeds { result.length.units == millimetres_along(points) }
   claim if succeeds and result.length == 0 { Climate.zone_at never called }
   claim if goes_nowhere(points) { Climate.zone_at never called }
-  claim if goes_nowhere(points)
-      and points.all(point => point.east.is_finite() and point.north.is_finite()) {
-    succeeds and result.length == 0
-  }
+  claim if goes_nowhere(points) and are_finite(points) { succeeds and result.length == 0 }
 
   rainzones.analyze(points, tolerance, Climate.zone_at)
 }
