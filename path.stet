@@ -32,6 +32,7 @@ pub fn legs_of(points: [Point]) -> List<Leg> fails Problem {
     (result.last()?.end else 0).units == millimetres_along(points)
   }
 
+  claim if succeeds { lie_on(result, points) }
   claim succeeds == (are_finite(points) and millimetres_along(points) is not none)
   claim if goes_nowhere(points) and are_finite(points) { succeeds and result.is_empty() }
 
@@ -43,6 +44,7 @@ pub fn legs_of(points: [Point]) -> List<Leg> fails Problem {
   var legs = List<Leg>(), travelled = 0.0, start: Km = 0
   for index in 1..points.size {
     invariant are_joined(legs) and start == (legs.last()?.end else 0)
+    invariant lie_on(legs, points)
     invariant travelled >= 0
       and identical(travelled, kilometres_along(points[..min(index, points.size)]))
     invariant start.units == millimetres_along(points[..min(index, points.size)])
@@ -57,7 +59,9 @@ pub fn legs_of(points: [Point]) -> List<Leg> fails Problem {
     // The prover can follow this way of rounding, unlike `Km.from_float`.
     end = Km.units((travelled * 1e6).round_half_even().to_int() else fail :too_long)
     if end > start {
-      legs.push(Leg { from, to, start, end })
+      leg = Leg { from, to, start, end }
+      proof leg_lies_on_path(leg, points, index)
+      legs.push(leg)
       start = end
     }
   }
@@ -76,6 +80,31 @@ pub spec fn kilometres_along(points: [Point]) -> F64 {
 // That sum to the nearest millimetre, or none if it's too long to count.
 pub spec fn millimetres_along(points: [Point]) -> Int? {
   (kilometres_along(points) * 1e6).round_half_even().to_int()
+}
+
+// The point that's this many millimetres along the path. It divides its leg in the same ratio as
+// its distance does.
+pub spec fn place_at(points: [Point], distance: Int) -> Point {
+  if points.size < 2 { return Point { east: 0, north: 0 } }
+  before = points[..points.size - 1]
+  (start, end) = (millimetres_along(before) else 0, millimetres_along(points) else 0)
+  if not (start <= distance < end) { return place_at(before, distance) }
+  (from, to) = (points[points.size - 2], points[points.size - 1])
+  Point {
+    east: from.east + (to.east - from.east) * F64(distance - start) / F64(end - start),
+    north: from.north + (to.north - from.north) * F64(distance - start) / F64(end - start),
+  }
+}
+
+// Each millimetre of the leg is where the path is at that distance.
+pub spec fn lies_on(leg: Leg, points: [Point]) -> Bool {
+  every distance in leg.start.units..leg.end.units {
+    identical(leg.point_at(Km.units(distance)), place_at(points, distance))
+  }
+}
+
+pub spec fn lie_on(legs: [Leg], points: [Point]) -> Bool {
+  every leg in legs { lies_on(leg, points) }
 }
 
 // The first leg starts at 0, and each of the others where the one before it ends.

@@ -38,3 +38,18 @@ proof fn nowhere_has_no_length(points: [Point]) {
 
   if points.size > 0 { nowhere_has_no_length(points[..points.size - 1]) }
 }
+
+proof fn leg_lies_on_path(leg: Leg, points: [Point], index: Int) {
+  require are_finite(points), 1 <= index < points.size
+  require identical(leg.from, points[index - 1]), identical(leg.to, points[index])
+  require leg.start.units == millimetres_along(points[..index])
+  require leg.end.units == millimetres_along(points[..index + 1])
+  claim lies_on(leg, points)
+
+  if index + 1 < points.size {
+    before = points[..points.size - 1]
+    leg_lies_on_path(leg, before, index)
+    never_shrinks(before, index + 1)
+    never_shrinks(points, points.size - 1)
+  }
+}
