@@ -1,6 +1,6 @@
 // Splits a path into segments where it crosses from one rain zone to another.
 
-import ./path { Km, Leg, Point, are_joined, in_kilometres, millimetre }
+import ./path { Km, Leg, Point, are_joined, in_kilometres, lie_on, lies_on, millimetre, place_at }
 import ./problem { Problem }
 import ./zone { Zone, is_sound, power_law }
 
@@ -42,6 +42,45 @@ pub spec fn follow_power_law(segments: [Segment]) -> Bool {
   }
 }
 
+// The lookup gives this zone for the point that's so many millimetres along the path.
+pub spec fn is_in<E>(
+  zone: Zone,
+  distance: Int,
+  points: [Point],
+  lookup: readonly fn(Point) -> Zone fails E,
+) -> Bool {
+  lookup(place_at(points, distance)) returns answer and answer == zone
+}
+
+// The segment starts just where the path enters its zone, and nowhere in it has the path been out
+// of that zone for as long as the tolerance.
+pub spec fn is_faithful<E>(
+  segment: Segment,
+  points: [Point],
+  tolerance: Tolerance,
+  lookup: readonly fn(Point) -> Zone fails E,
+) -> Bool {
+  (start, end) = (segment.start.units, segment.end.units)
+  is_in(segment.zone, start, points, lookup)
+    and (start == 0 or not is_in(segment.zone, start - 1, points, lookup))
+    and every distance in start..end {
+      any seen in max(start, distance - tolerance.units + 1)..distance + 1 {
+        is_in(segment.zone, seen, points, lookup)
+      }
+    }
+}
+
+// Every segment is faithful, and the last millimetre of them all has the right zone.
+pub spec fn are_faithful<E>(
+  segments: [Segment],
+  points: [Point],
+  tolerance: Tolerance,
+  lookup: readonly fn(Point) -> Zone fails E,
+) -> Bool {
+  every segment in segments { is_faithful(segment, points, tolerance, lookup) }
+    and if segments.last() is some(last) { is_in(last.zone, last.end.units - 1, points, lookup) }
+}
+
 // Returns the segments of a path, in order.
 pub fn split<E>(
   legs: [Leg],
@@ -51,17 +90,24 @@ pub fn split<E>(
   proved require are_joined(legs)
   claim if succeeds { covers(result, legs.last()?.end else 0) }
   claim if succeeds { follow_power_law(result) }
+  claim every points: List<Point> {
+    if succeeds and lie_on(legs, points) { are_faithful(result, points, tolerance, lookup) }
+  }
 
   var segments = List<Segment>()
-  for leg in legs { walk(leg, tolerance, lookup, edit segments) }
+  for leg in legs {
+    invariant every points: List<Point> {
+      if lie_on(legs, points) { are_faithful(segments, points, tolerance, lookup) }
+    }
+
+    walk(leg, tolerance, lookup, edit segments)
+  }
+
   segments
 }
 
-// Extends the segments over one more leg, asking the lookup about the last millimetre of each step.
-// It has to take every step, since a leg can leave a zone and come back to it.
-//
-// A step is split at most once. Otherwise a lookup whose rain rate varies smoothly would get a
-// segment for every millimetre.
+// Extends the segments over one more leg. It has to take every step, since a leg can leave a zone
+// and come back to it.
 fn walk<E>(
   leg: Leg,
   tolerance: Tolerance,
@@ -72,11 +118,22 @@ fn walk<E>(
   proved require follow_power_law(segments)
   claim if succeeds { covers(segments, leg.end) }
   claim if succeeds { follow_power_law(segments) }
+  claim every points: List<Point> {
+    if succeeds and lies_on(leg, points) and are_faithful(old segments, points, tolerance, lookup) {
+      are_faithful(segments, points, tolerance, lookup)
+    }
+  }
 
   var start = leg.start
   while start < leg.end {
     // Each step leaves the path covered up to where the next one starts.
     invariant covers(segments, start)
+    invariant every points: List<Point> {
+      if lies_on(leg, points) and are_faithful(old segments, points, tolerance, lookup) {
+        are_faithful(segments, points, tolerance, lookup)
+      }
+    }
+
     decreases (leg.end - start).units
 
     // The first step covers only the surveyed point, so that the lookup is asked about it too. If a
@@ -88,20 +145,46 @@ fn walk<E>(
       min(tolerance, leg.end - start)
     }
 
-    end = start + step
-    point = leg.point_at(end - millimetre)
-    zone = lookup(point)
+    take_step(leg, start, start + step, lookup, edit segments)
+    start += step
+  }
+}
 
-    if edit segments.last() is some(last) and last.zone == zone {
-      last.end = end
-    } else {
-      specific_attenuation = zone.specific_attenuation() else fail :bad_zone(zone, point)
-      boundary = find_entry(leg, start, end, zone, lookup)
-      if edit segments.last() is some(last) { last.end = boundary }
-      segments.push(Segment { start: boundary, end, zone, specific_attenuation })
+// Extends the segments over one step of a leg, asking the lookup about its last millimetre.
+//
+// A step is split at most once. Otherwise a lookup whose rain rate varies smoothly would get a
+// segment for every millimetre.
+fn take_step<E>(
+  leg: Leg,
+  start: Km,
+  end: Km,
+  lookup: readonly fn(Point) -> Zone fails E,
+  edit segments: List<Segment>,
+) fails Problem | E {
+  require leg.start <= start < end <= leg.end
+  proved require covers(segments, start)
+  proved require follow_power_law(segments)
+  proved require start > 0 or end == millimetre
+  claim if succeeds { covers(segments, end) }
+  claim if succeeds { follow_power_law(segments) }
+  claim every points: List<Point>, tolerance: Tolerance {
+    if succeeds
+        and end - start <= tolerance
+        and lies_on(leg, points)
+        and are_faithful(old segments, points, tolerance, lookup) {
+      are_faithful(segments, points, tolerance, lookup)
     }
+  }
 
-    start = end
+  point = leg.point_at(end - millimetre)
+  zone = lookup(point)
+  if edit segments.last() is some(last) and last.zone == zone {
+    last.end = end
+  } else {
+    specific_attenuation = zone.specific_attenuation() else fail :bad_zone(zone, point)
+    boundary = find_entry(leg, start, end, zone, lookup)
+    if edit segments.last() is some(last) { last.end = boundary }
+    segments.push(Segment { start: boundary, end, zone, specific_attenuation })
   }
 }
 
@@ -116,9 +199,22 @@ fn find_entry<E>(
 ) -> Km fails Problem | E {
   require leg.start <= start < end <= leg.end
   claim if succeeds { start <= result < end }
+  claim every points: List<Point> {
+    if succeeds and lies_on(leg, points) {
+      (result == end - millimetre or is_in(zone, result.units, points, lookup))
+        and (result == start or not is_in(zone, result.units - 1, points, lookup))
+    }
+  }
 
   var low = start, high = end - millimetre
   while low < high {
+    invariant every points: List<Point> {
+      if lies_on(leg, points) {
+        (high == end - millimetre or is_in(zone, high.units, points, lookup))
+          and (low == start or not is_in(zone, low.units - 1, points, lookup))
+      }
+    }
+
     decreases (high - low).units
 
     middle = low + (high - low).div(2, :down)
