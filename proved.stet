@@ -1,7 +1,7 @@
 // This file is only here for its proofs, and the package's users can't import it.
 import ./path { are_finite, goes_nowhere, millimetres_along }
-import ./rainzones { Hop, Point, Tolerance, Zone }
-import ./segments { are_faithful }
+import ./rainzones { Hop, Km, Point, Segment, Tolerance, Zone }
+import ./segments { are_faithful, is_faithful, is_in, is_recent }
 
 pub data NoData {}
 
@@ -38,7 +38,83 @@ fn finds_the_zones<E>(
   tolerance: Tolerance,
   lookup: readonly fn(Point) -> Zone fails E,
 ) -> Hop {
+  spec reach = tolerance.units
+
   claim if succeeds { are_faithful(result.segments, points, tolerance, lookup) }
 
+  // No zone is missed: by the time that the path has been in one for the tolerance, so is the hop.
+  claim if succeeds {
+    every distance in reach - 1..result.length.units, zone: Zone {
+      if stays_in(zone, distance + 1 - reach, distance + 1, points, lookup) {
+        result.segment_at(Km.units(distance))?.zone == zone
+      }
+    }
+  }
+
+  // No zone is made up, or carried on for as long as the tolerance after the path has left it.
+  claim if succeeds {
+    every distance in 0..result.length.units {
+      result.segment_at(Km.units(distance)) is some(segment)
+        and any seen in max(0, distance + 1 - reach)..distance + 1 {
+          is_in(segment.zone, seen, points, lookup)
+        }
+    }
+  }
+
+  // A boundary between two zones that both last for the tolerance is placed to the millimetre.
+  claim every boundary: Int, left: Zone, entered: Zone {
+    if succeeds
+        and reach <= boundary <= result.length.units - reach
+        and left != entered
+        and stays_in(left, boundary - reach, boundary, points, lookup)
+        and stays_in(entered, boundary, boundary + reach, points, lookup) {
+      result.segment_at(Km.units(boundary + reach - 1)) is some(segment)
+        and segment.start.units == boundary
+        and segment.zone == entered
+    }
+  } by {
+    if result.segment_at(Km.units(boundary + reach - 1)) is some(segment) {
+      starts_at_boundary(segment, boundary, left, entered, points, tolerance, lookup)
+    }
+  }
+
   rainzones.analyze(points, tolerance, lookup)
+}
+
+// The path is in the zone from one distance up to, but not including, another.
+spec fn stays_in<E>(
+  zone: Zone,
+  from: Int,
+  to: Int,
+  points: [Point],
+  lookup: readonly fn(Point) -> Zone fails E,
+) -> Bool {
+  every distance in from..to { is_in(zone, distance, points, lookup) }
+}
+
+proof fn starts_at_boundary<E>(
+  segment: Segment,
+  boundary: Int,
+  left: Zone,
+  entered: Zone,
+  points: [Point],
+  tolerance: Tolerance,
+  lookup: readonly fn(Point) -> Zone fails E,
+) {
+  require is_faithful(segment, points, tolerance, lookup), boundary >= 0, left != entered
+  require stays_in(left, boundary - tolerance.units, boundary, points, lookup)
+  require stays_in(entered, boundary, boundary + tolerance.units, points, lookup)
+  require segment.start.units < boundary + tolerance.units <= segment.end.units
+  claim segment.start.units == boundary and segment.zone == entered
+
+  prove is_recent(segment, boundary + tolerance.units - 1, points, tolerance, lookup)
+  prove segment.zone == entered
+
+  if segment.start.units < boundary {
+    prove is_recent(segment, boundary - 1, points, tolerance, lookup)
+  }
+
+  if segment.start.units > boundary {
+    prove is_in(entered, segment.start.units - 1, points, lookup)
+  }
 }

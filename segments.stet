@@ -63,11 +63,20 @@ pub spec fn is_faithful<E>(
   (start, end) = (segment.start.units, segment.end.units)
   is_in(segment.zone, start, points, lookup)
     and (start == 0 or not is_in(segment.zone, start - 1, points, lookup))
-    and every distance in start..end {
-      any seen in max(start, distance - tolerance.units + 1)..distance + 1 {
-        is_in(segment.zone, seen, points, lookup)
-      }
-    }
+    and every distance in start..end { is_recent(segment, distance, points, tolerance, lookup) }
+}
+
+// The path was in the segment's zone at this distance, or less than the tolerance before it.
+pub spec fn is_recent<E>(
+  segment: Segment,
+  distance: Int,
+  points: [Point],
+  tolerance: Tolerance,
+  lookup: readonly fn(Point) -> Zone fails E,
+) -> Bool {
+  any seen in max(segment.start.units, distance - tolerance.units + 1)..distance + 1 {
+    is_in(segment.zone, seen, points, lookup)
+  }
 }
 
 // Every segment is faithful, and the last millimetre of them all has the right zone.
