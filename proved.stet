@@ -1,7 +1,7 @@
 // This file is only here for its proofs, and the package's users can't import it.
 import ./path { are_finite, goes_nowhere, millimetres_along }
 import ./rainzones { Hop, Km, Point, Segment, Tolerance, Zone }
-import ./segments { are_faithful, is_faithful, is_in, is_recent }
+import ./segments { answers_were_sound, are_faithful, is_faithful, is_in, is_recent }
 
 pub data NoData {}
 
@@ -13,6 +13,7 @@ pub port Climate {
 
 pub fn analyze_any_climate(points: [Point], tolerance: Tolerance) -> Hop uses Climate {
   claim terminates
+  claim if succeeds { are_finite(points) and answers_were_sound() }
   claim if succeeds { result.length.units == millimetres_along(points) }
   claim if succeeds and result.length == 0 { Climate.zone_at never called }
   claim if goes_nowhere(points) { Climate.zone_at never called }

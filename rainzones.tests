@@ -50,6 +50,30 @@ test "the lookup is asked once a step, and a few more times for a boundary"
   expect Climate.zone_at.calls.size <= 2 + 10 + 20
 }
 
+// The zone between 4 km east and the far shore has bad data.
+type Strait { far_shore: F64 }
+
+Strait is Climate {
+  fn zone_at(self, point: Point) -> Zone {
+    if 4 <= point.east < @far_shore { helpers.zone("gap", -1) } else { coast(point) }
+  }
+}
+
+// The claims about answers only see the calls that go through `ask`, but this sees them all.
+test "a hop is refused just when the lookup has given a bad answer" {
+  far_shore = 4 + F64(each(0..=16)) / 8
+  with Climate = Strait { far_shore } {
+    is_refused = {
+      _ = analyze([at(each(0.0, 0.3, 3.99), 0), at(10, 0)], each(0.5, 1, 7), Climate.zone_at)
+      false
+    } catch _ {
+      true
+    }
+
+    expect is_refused == Climate.zone_at.calls.any(call => call.result?.name == "gap")
+  }
+}
+
 test "a bad point is refused before the lookup is asked" {
   expect analyze(
     [at(0, 0), at(1, 0), at(F64.nan(), 0)],

@@ -42,6 +42,14 @@ pub spec fn follow_power_law(segments: [Segment]) -> Bool {
   }
 }
 
+// The lookup hasn't failed, and each of its answers equals a sound zone. That's as good as being
+// sound, but the prover can't see that `pow` treats 0 and -0 alike.
+pub spec fn answers_were_sound() -> Bool {
+  ask never failed and every ask(_) returned answer {
+    any zone: Zone { zone == answer and is_sound(zone) }
+  }
+}
+
 // The lookup gives this zone for the point that's so many millimetres along the path.
 pub spec fn is_in<E>(
   zone: Zone,
@@ -99,12 +107,14 @@ pub fn split<E>(
   proved require are_joined(legs)
   claim if succeeds { covers(result, legs.last()?.end else 0) }
   claim if succeeds { follow_power_law(result) }
+  claim if succeeds { answers_were_sound() }
   claim every points: List<Point> {
     if succeeds and lie_on(legs, points) { are_faithful(result, points, tolerance, lookup) }
   }
 
   var segments = List<Segment>()
   for leg in legs {
+    invariant answers_were_sound()
     invariant every points: List<Point> {
       if lie_on(legs, points) { are_faithful(segments, points, tolerance, lookup) }
     }
@@ -127,6 +137,7 @@ fn walk<E>(
   proved require follow_power_law(segments)
   claim if succeeds { covers(segments, leg.end) }
   claim if succeeds { follow_power_law(segments) }
+  claim if succeeds { answers_were_sound() }
   claim every points: List<Point> {
     if succeeds and lies_on(leg, points) and are_faithful(old segments, points, tolerance, lookup) {
       are_faithful(segments, points, tolerance, lookup)
@@ -137,6 +148,7 @@ fn walk<E>(
   while start < leg.end {
     // Each step leaves the path covered up to where the next one starts.
     invariant covers(segments, start)
+    invariant answers_were_sound()
     invariant every points: List<Point> {
       if lies_on(leg, points) and are_faithful(old segments, points, tolerance, lookup) {
         are_faithful(segments, points, tolerance, lookup)
@@ -176,6 +188,7 @@ fn take_step<E>(
   proved require start > 0 or end == millimetre
   claim if succeeds { covers(segments, end) }
   claim if succeeds { follow_power_law(segments) }
+  claim if succeeds { answers_were_sound() }
   claim every points: List<Point>, tolerance: Tolerance {
     if succeeds
         and end - start <= tolerance
@@ -186,7 +199,7 @@ fn take_step<E>(
   }
 
   point = leg.point_at(end - millimetre)
-  zone = lookup(point)
+  zone = ask(point, lookup)
   if edit segments.last() is some(last) and last.zone == zone {
     last.end = end
   } else {
@@ -207,7 +220,9 @@ fn find_entry<E>(
   lookup: readonly fn(Point) -> Zone fails E,
 ) -> Km fails Problem | E {
   require leg.start <= start < end <= leg.end
+  proved require is_sound(zone)
   claim if succeeds { start <= result < end }
+  claim if succeeds { answers_were_sound() }
   claim every points: List<Point> {
     if succeeds and lies_on(leg, points) {
       (result == end - millimetre or is_in(zone, result.units, points, lookup))
@@ -217,6 +232,7 @@ fn find_entry<E>(
 
   var low = start, high = end - millimetre
   while low < high {
+    invariant answers_were_sound()
     invariant every points: List<Point> {
       if lies_on(leg, points) {
         (high == end - millimetre or is_in(zone, high.units, points, lookup))
@@ -228,7 +244,7 @@ fn find_entry<E>(
 
     middle = low + (high - low).div(2, :down)
     point = leg.point_at(middle)
-    answer = lookup(point)
+    answer = ask(point, lookup)
     if answer == zone {
       high = middle
     } else {
@@ -239,6 +255,11 @@ fn find_entry<E>(
   }
 
   high
+}
+
+// Every call of the lookup has to go through here, since a claim can't name a parameter's calls.
+fn ask<E>(point: Point, lookup: readonly fn(Point) -> Zone fails E) -> Zone fails E {
+  lookup(point)
 }
 
 // Returns the attenuation over all the segments, in dB. It's infinite if it overflows.
