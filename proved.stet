@@ -1,7 +1,9 @@
 // This file is only here for its proofs, and the package's users can't import it.
 import ./path { are_finite, goes_nowhere, millimetres_along }
-import ./rainzones { Hop, Km, Point, Segment, Tolerance, Zone }
-import ./segments { answers_were_sound, are_faithful, is_faithful, is_in, is_recent }
+import ./rainzones { Hop, Km, Point, Problem, Segment, Tolerance, Zone }
+import ./segments {
+  an_answer_was_bad, answers_were_sound, are_faithful, is_faithful, is_in, is_recent,
+}
 
 pub data NoData {}
 
@@ -13,11 +15,19 @@ pub port Climate {
 
 pub fn analyze_any_climate(points: [Point], tolerance: Tolerance) -> Hop uses Climate {
   claim terminates
-  claim if succeeds { are_finite(points) and answers_were_sound() }
   claim if succeeds { result.length.units == millimetres_along(points) }
   claim if succeeds and result.length == 0 { Climate.zone_at never called }
   claim if goes_nowhere(points) { Climate.zone_at never called }
   claim if goes_nowhere(points) and are_finite(points) { succeeds and result.length == 0 }
+
+  rainzones.analyze(points, tolerance, Climate.zone_at)
+}
+
+pub fn refuses_only_bad_input(points: [Point], tolerance: Tolerance) -> Hop uses Climate {
+  claim if succeeds { are_finite(points) and answers_were_sound() }
+  claim if are_finite(points) and millimetres_along(points) is not none {
+    succeeds or fails Problem.attenuation_overflow or an_answer_was_bad()
+  }
 
   rainzones.analyze(points, tolerance, Climate.zone_at)
 }
@@ -42,6 +52,12 @@ fn finds_the_zones<E>(
   spec reach = tolerance.units
 
   claim if succeeds { are_faithful(result.segments, points, tolerance, lookup) }
+
+  // Only an absurd total is refused as too large.
+  claim if path.legs_of(points) returns legs
+      and segments.split(legs, tolerance, lookup) returns found {
+    succeeds or segments.weighted_sum(found) > 1e50
+  }
 
   // No zone is missed: by the time that the path has been in one for the tolerance, so is the hop.
   claim if succeeds {

@@ -50,6 +50,11 @@ pub spec fn answers_were_sound() -> Bool {
   }
 }
 
+// The lookup has failed, or has given a zone that isn't sound.
+pub spec fn an_answer_was_bad() -> Bool {
+  ask failed _ or any ask(_) returned answer { not is_sound(answer) }
+}
+
 // The lookup gives this zone for the point that's so many millimetres along the path.
 pub spec fn is_in<E>(
   zone: Zone,
@@ -107,7 +112,7 @@ pub fn split<E>(
   proved require are_joined(legs)
   claim if succeeds { covers(result, legs.last()?.end else 0) }
   claim if succeeds { follow_power_law(result) }
-  claim if succeeds { answers_were_sound() }
+  claim if succeeds { answers_were_sound() } else { an_answer_was_bad() }
   claim every points: List<Point> {
     if succeeds and lie_on(legs, points) { are_faithful(result, points, tolerance, lookup) }
   }
@@ -137,7 +142,7 @@ fn walk<E>(
   proved require follow_power_law(segments)
   claim if succeeds { covers(segments, leg.end) }
   claim if succeeds { follow_power_law(segments) }
-  claim if succeeds { answers_were_sound() }
+  claim if succeeds { answers_were_sound() } else { an_answer_was_bad() }
   claim every points: List<Point> {
     if succeeds and lies_on(leg, points) and are_faithful(old segments, points, tolerance, lookup) {
       are_faithful(segments, points, tolerance, lookup)
@@ -188,7 +193,7 @@ fn take_step<E>(
   proved require start > 0 or end == millimetre
   claim if succeeds { covers(segments, end) }
   claim if succeeds { follow_power_law(segments) }
-  claim if succeeds { answers_were_sound() }
+  claim if succeeds { answers_were_sound() } else { an_answer_was_bad() }
   claim every points: List<Point>, tolerance: Tolerance {
     if succeeds
         and end - start <= tolerance
@@ -222,7 +227,7 @@ fn find_entry<E>(
   require leg.start <= start < end <= leg.end
   proved require is_sound(zone)
   claim if succeeds { start <= result < end }
-  claim if succeeds { answers_were_sound() }
+  claim if succeeds { answers_were_sound() } else { an_answer_was_bad() }
   claim every points: List<Point> {
     if succeeds and lies_on(leg, points) {
       (result == end - millimetre or is_in(zone, result.units, points, lookup))
