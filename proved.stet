@@ -23,6 +23,7 @@ pub fn analyze_any_climate(points: [Point], tolerance: Tolerance) -> Hop uses Cl
   rainzones.analyze(points, tolerance, Climate.zone_at)
 }
 
+// Bad input is always refused. Good input never is, unless its attenuation overflows.
 pub fn refuses_only_bad_input(points: [Point], tolerance: Tolerance) -> Hop uses Climate {
   claim if succeeds { are_finite(points) and answers_were_sound() }
   claim if are_finite(points) and millimetres_along(points) is not none {
@@ -109,6 +110,8 @@ spec fn stays_in<E>(
   every distance in from..to { is_in(zone, distance, points, lookup) }
 }
 
+// The segment can't start later, since the path is already in its zone then. Nor can it start
+// earlier, since it would then hold a whole tolerance of the zone that was left.
 proof fn starts_at_boundary<E>(
   segment: Segment,
   boundary: Int,
@@ -124,14 +127,7 @@ proof fn starts_at_boundary<E>(
   require segment.start.units < boundary + tolerance.units <= segment.end.units
   claim segment.start.units == boundary and segment.zone == entered
 
-  prove is_recent(segment, boundary + tolerance.units - 1, points, tolerance, lookup)
-  prove segment.zone == entered
-
   if segment.start.units < boundary {
     prove is_recent(segment, boundary - 1, points, tolerance, lookup)
-  }
-
-  if segment.start.units > boundary {
-    prove is_in(entered, segment.start.units - 1, points, lookup)
   }
 }

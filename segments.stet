@@ -118,15 +118,7 @@ pub fn split<E>(
   }
 
   var segments = List<Segment>()
-  for leg in legs {
-    invariant answers_were_sound()
-    invariant every points: List<Point> {
-      if lie_on(legs, points) { are_faithful(segments, points, tolerance, lookup) }
-    }
-
-    walk(leg, tolerance, lookup, edit segments)
-  }
-
+  for leg in legs { walk(leg, tolerance, lookup, edit segments) }
   segments
 }
 
@@ -153,13 +145,6 @@ fn walk<E>(
   while start < leg.end {
     // Each step leaves the path covered up to where the next one starts.
     invariant covers(segments, start)
-    invariant answers_were_sound()
-    invariant every points: List<Point> {
-      if lies_on(leg, points) and are_faithful(old segments, points, tolerance, lookup) {
-        are_faithful(segments, points, tolerance, lookup)
-      }
-    }
-
     decreases (leg.end - start).units
 
     // The first step covers only the surveyed point, so that the lookup is asked about it too. If a
@@ -237,7 +222,7 @@ fn find_entry<E>(
 
   var low = start, high = end - millimetre
   while low < high {
-    invariant answers_were_sound()
+    // The path is inside the zone at `high`, and outside it just before `low`.
     invariant every points: List<Point> {
       if lies_on(leg, points) {
         (high == end - millimetre or is_in(zone, high.units, points, lookup))

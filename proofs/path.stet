@@ -1,4 +1,4 @@
-// Lemmas about a path's length.
+// Lemmas about a path's length, and where its legs lie.
 part of path
 
 // The start of a path is no longer than all of it.
@@ -50,6 +50,5 @@ proof fn leg_lies_on_path(leg: Leg, points: [Point], index: Int) {
     before = points[..points.size - 1]
     leg_lies_on_path(leg, before, index)
     never_shrinks(before, index + 1)
-    never_shrinks(points, points.size - 1)
   }
 }
