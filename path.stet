@@ -125,7 +125,7 @@ pub spec fn goes_nowhere(points: [Point]) -> Bool {
 
 // Returns the point of this leg that's at a distance along the whole path.
 pub fn Leg.point_at(self, distance: Km) -> Point {
-  require @start <= distance <= @end
+  require 0 <= distance <= @end
 
   // Multiplying before dividing lands exactly on round coordinates, where boundaries tend to be.
   @from + (@to - @from) * F64((distance - @start).units) / F64((@end - @start).units)

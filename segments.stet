@@ -1,4 +1,7 @@
 // Splits a path into segments where it crosses from one rain zone to another.
+//
+// A user's release checks the generic functions here again for each of their lookups. So no guard
+// may rest on a long claim, and a claim states its own conditions in place of a `proved require`.
 
 import ./path { Km, Leg, Point, are_joined, in_kilometres, lie_on, lies_on, millimetre, place_at }
 import ./problem { Problem }
@@ -109,12 +112,13 @@ pub fn split<E>(
   tolerance: Tolerance,
   lookup: readonly fn(Point) -> Zone fails E,
 ) -> List<Segment> fails Problem | E {
-  proved require are_joined(legs)
-  claim if succeeds { covers(result, legs.last()?.end else 0) }
+  claim if succeeds and are_joined(legs) { covers(result, legs.last()?.end else 0) }
   claim if succeeds { follow_power_law(result) }
   claim if succeeds { answers_were_sound() } else { an_answer_was_bad() }
   claim every points: List<Point> {
-    if succeeds and lie_on(legs, points) { are_faithful(result, points, tolerance, lookup) }
+    if succeeds and are_joined(legs) and lie_on(legs, points) {
+      are_faithful(result, points, tolerance, lookup)
+    }
   }
 
   var segments = List<Segment>()
@@ -130,27 +134,32 @@ fn walk<E>(
   lookup: readonly fn(Point) -> Zone fails E,
   edit segments: List<Segment>,
 ) fails Problem | E {
-  proved require covers(segments, leg.start)
-  proved require follow_power_law(segments)
-  claim if succeeds { covers(segments, leg.end) }
-  claim if succeeds { follow_power_law(segments) }
-  claim if succeeds { answers_were_sound() } else { an_answer_was_bad() }
+  claim if succeeds and covers(old segments, leg.start) { covers(segments, leg.end) }
+  claim if succeeds and follow_power_law(old segments) {
+    follow_power_law(segments) and answers_were_sound()
+  }
+
+  claim if fails { an_answer_was_bad() }
   claim every points: List<Point> {
-    if succeeds and lies_on(leg, points) and are_faithful(old segments, points, tolerance, lookup) {
+    if succeeds
+        and covers(old segments, leg.start)
+        and lies_on(leg, points)
+        and are_faithful(old segments, points, tolerance, lookup) {
       are_faithful(segments, points, tolerance, lookup)
     }
   }
 
-  var start = leg.start
+  corner = end_of(segments)
+  var start = corner
   while start < leg.end {
     // Each step leaves the path covered up to where the next one starts.
-    invariant covers(segments, start)
+    invariant start == end_of(segments)
     decreases (leg.end - start).units
 
     // The first step covers only the surveyed point, so that the lookup is asked about it too. If a
     // zone starts there, the second is as short, since the path may only touch that zone.
-    may_be_touch = start - leg.start == millimetre and segments.last()?.start == leg.start
-    step = if start == leg.start or may_be_touch {
+    may_be_touch = start - corner == millimetre and segments.last()?.start == corner
+    step = if start == corner or may_be_touch {
       millimetre
     } else {
       min(tolerance, leg.end - start)
@@ -172,15 +181,18 @@ fn take_step<E>(
   lookup: readonly fn(Point) -> Zone fails E,
   edit segments: List<Segment>,
 ) fails Problem | E {
-  require leg.start <= start < end <= leg.end
-  proved require covers(segments, start)
-  proved require follow_power_law(segments)
-  proved require start > 0 or end == millimetre
-  claim if succeeds { covers(segments, end) }
-  claim if succeeds { follow_power_law(segments) }
-  claim if succeeds { answers_were_sound() } else { an_answer_was_bad() }
+  require end_of(segments) == start < end <= leg.end
+  require start > 0 or end == millimetre
+  claim if succeeds { end_of(segments) == end }
+  claim if succeeds and covers(old segments, start) { covers(segments, end) }
+  claim if succeeds and follow_power_law(old segments) {
+    follow_power_law(segments) and answers_were_sound()
+  }
+
+  claim if fails { an_answer_was_bad() }
   claim every points: List<Point>, tolerance: Tolerance {
     if succeeds
+        and leg.start <= start
         and end - start <= tolerance
         and lies_on(leg, points)
         and are_faithful(old segments, points, tolerance, lookup) {
@@ -200,6 +212,9 @@ fn take_step<E>(
   }
 }
 
+// Returns the distance up to which the segments have covered the path.
+fn end_of(segments: [Segment]) -> Km { segments.last()?.end else 0 }
+
 // Bisects a step whose last millimetre is inside a zone, for a distance at which it enters the
 // zone.
 fn find_entry<E>(
@@ -209,12 +224,12 @@ fn find_entry<E>(
   zone: Zone,
   lookup: readonly fn(Point) -> Zone fails E,
 ) -> Km fails Problem | E {
-  require leg.start <= start < end <= leg.end
-  proved require is_sound(zone)
+  require 0 <= start < end <= leg.end
   claim if succeeds { start <= result < end }
-  claim if succeeds { answers_were_sound() } else { an_answer_was_bad() }
+  claim if succeeds and is_sound(zone) { answers_were_sound() }
+  claim if fails { an_answer_was_bad() }
   claim every points: List<Point> {
-    if succeeds and lies_on(leg, points) {
+    if succeeds and leg.start <= start and lies_on(leg, points) {
       (result == end - millimetre or is_in(zone, result.units, points, lookup))
         and (result == start or not is_in(zone, result.units - 1, points, lookup))
     }
@@ -224,7 +239,7 @@ fn find_entry<E>(
   while low < high {
     // The path is inside the zone at `high`, and outside it just before `low`.
     invariant every points: List<Point> {
-      if lies_on(leg, points) {
+      if leg.start <= start and lies_on(leg, points) {
         (high == end - millimetre or is_in(zone, high.units, points, lookup))
           and (low == start or not is_in(zone, low.units - 1, points, lookup))
       }
