@@ -25,6 +25,17 @@ test "surveying more points on the same line changes nothing" {
   expect detailed == plain
 }
 
+test "a storm as wide as the tolerance is found, though floats can't hold its edges exactly" {
+  hop = analyze([at(0.1, -1), at(0.1, 0), at(6.1, 0)], 0.1, point => {
+    if 0.8 <= point.east < 0.9 { helpers.zone("storm", 100) } else { helpers.zone("dry", 0) }
+  })
+
+  expect hop.segments.map(segment => segment.zone.name) == ["dry", "storm", "dry"]
+
+  // That's 100 m at 25 dB/km, give or take a millimetre.
+  expect hop.total_attenuation.is_near(2.5, 26e-6)
+}
+
 port Climate {
   zone_at(point: Point) readonly -> Zone
 }
