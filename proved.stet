@@ -50,7 +50,9 @@ fn finds_the_zones<E>(
   tolerance: Tolerance,
   lookup: readonly fn(Point) -> Zone fails E,
 ) -> Hop {
-  spec reach = tolerance.units
+  // Distances are rounded to the millimetre, so a stretch that's really as long as the tolerance
+  // may hold one fewer of them. The claims below have to cover that one too.
+  spec reach = max(1, tolerance.units - 1)
 
   claim if succeeds { are_faithful(result.segments, points, tolerance, lookup) }
 

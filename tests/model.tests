@@ -144,6 +144,42 @@ test "a round storm weakens a path by as much as geometry says" (corners: Corner
   expect hop.total_attenuation.is_near(2 * length + 2 * inside, 3e-6 * F64(hop.segments.size))
 }
 
+// From 2 mm to 1 km, with as many short ones as long ones.
+type Digits = Int where 2 <= it <= 1000
+type Scale = Int where 0 <= it <= 3
+type Heading = Int where 0 <= it <= 180
+type RingCount = Int where 1 <= it <= 30
+
+// The path comes up from the south to a corner, and leaves it in any other direction. Unlike the
+// strip's lookup, this one doesn't round its point, so it sees what the floats have done.
+test "rings as wide as the tolerance are all found, each within 1.5 mm of its place" (
+  start: Coordinate,
+  east: Coordinate,
+  north: Coordinate,
+  heading: Heading,
+  digits: Digits,
+  scale: Scale,
+  count: RingCount,
+) {
+  tolerance = Km.units(digits * 10.pow(scale))
+  width = F64(tolerance)
+  corner = Point { east: F64(east) / 10, north: F64(north) / 10 }
+  angle = F64(heading).to_radians()
+  approach = Point { east: F64(start) / 7, north: 1 }
+  departure = Point { east: angle.cos(), north: angle.sin() } * width * F64(count)
+  hop = rainzones.analyze([corner - approach, corner, corner + departure], tolerance, point => {
+    offset = point - corner
+    ring = if offset.north < 0 { 0.0 } else { (offset.east.hypot(offset.north) / width).floor() }
+    zone_of(ring.to_int() else panic("it's near the corner"))
+  })
+
+  expect hop.segments.map(segment => segment.zone) == List.filled_by(count, zone_of)
+  for ring in 1..count {
+    place = approach.east.hypot(approach.north) + width * F64(ring)
+    expect F64(hop.segments[ring].start).is_near(place, 1.501e-6)
+  }
+}
+
 test "no points and no zone give an attenuation that's negative or isn't finite" (
   points: List<Point>,
   zone: Zone,
