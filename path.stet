@@ -127,7 +127,7 @@ pub spec fn goes_nowhere(points: [Point]) -> Bool {
 pub fn Leg.point_at(self, distance: Km) -> Point {
   require 0 <= distance <= @end
 
-  // Multiplying before dividing lands exactly on round coordinates, where boundaries tend to be.
+  // Multiplying before dividing hits more of the round coordinates, where boundaries tend to be.
   @from + (@to - @from) * F64((distance - @start).units) / F64((@end - @start).units)
 }
 

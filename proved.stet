@@ -2,7 +2,7 @@
 import ./path { are_finite, goes_nowhere, millimetres_along }
 import ./rainzones { Hop, Km, Point, Problem, Segment, Tolerance, Zone }
 import ./segments {
-  an_answer_was_bad, answers_were_sound, are_faithful, is_faithful, is_in, is_recent,
+  an_answer_was_bad, answers_were_sound, are_faithful, is_faithful, is_in, is_recent, reach_of,
 }
 
 pub data NoData {}
@@ -113,7 +113,7 @@ spec fn stays_in<E>(
 }
 
 // The segment can't start later, since the path is already in its zone then. Nor can it start
-// earlier, since it would then hold a whole tolerance of the zone that was left.
+// earlier, since it would then hold a whole reach of the zone that was left.
 proof fn starts_at_boundary<E>(
   segment: Segment,
   boundary: Int,
@@ -124,9 +124,9 @@ proof fn starts_at_boundary<E>(
   lookup: readonly fn(Point) -> Zone fails E,
 ) {
   require is_faithful(segment, points, tolerance, lookup), boundary >= 0, left != entered
-  require stays_in(left, boundary - tolerance.units, boundary, points, lookup)
-  require stays_in(entered, boundary, boundary + tolerance.units, points, lookup)
-  require segment.start.units < boundary + tolerance.units <= segment.end.units
+  require stays_in(left, boundary - reach_of(tolerance), boundary, points, lookup)
+  require stays_in(entered, boundary, boundary + reach_of(tolerance), points, lookup)
+  require segment.start.units < boundary + reach_of(tolerance) <= segment.end.units
   claim segment.start.units == boundary and segment.zone == entered
 
   if segment.start.units < boundary {

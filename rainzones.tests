@@ -57,8 +57,8 @@ test "the lookup is asked once a step, and a few more times for a boundary"
     with Climate = Coast {} {
   expect analyze([at(0, 0), at(10, 0)], 1, Climate.zone_at).total_attenuation == 38
 
-  // That's the first two millimetres, ten steps, and 20 halvings of a million millimetres.
-  expect Climate.zone_at.calls.size <= 2 + 10 + 20
+  // That's the first two millimetres, 11 steps of just under 1 km, and 20 halvings of one.
+  expect Climate.zone_at.calls.size <= 2 + 11 + 20
 }
 
 // The zone between 4 km east and the far shore has bad data.

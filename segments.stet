@@ -7,7 +7,7 @@ import ./path { Km, Leg, Point, are_joined, in_kilometres, lie_on, lies_on, mill
 import ./problem { Problem }
 import ./zone { Zone, is_sound, power_law }
 
-// The longest step that's taken between two calls of the lookup.
+// The length of the shortest zone that has to be found.
 pub type Tolerance = Km where it > 0
 
 // A stretch of the path in one zone. It includes its start but not its end, which are distances
@@ -68,8 +68,11 @@ pub spec fn is_in<E>(
   lookup(place_at(points, distance)) returns answer and answer == zone
 }
 
+// The fewest whole millimetres that rounding can leave of a stretch as long as the tolerance.
+pub spec fn reach_of(tolerance: Tolerance) -> Int { max(1, tolerance.units - 1) }
+
 // The segment starts just where the path enters its zone, and nowhere in it has the path been out
-// of that zone for as long as the tolerance.
+// of that zone for as long as the tolerance's reach.
 pub spec fn is_faithful<E>(
   segment: Segment,
   points: [Point],
@@ -82,7 +85,8 @@ pub spec fn is_faithful<E>(
     and every distance in start..end { is_recent(segment, distance, points, tolerance, lookup) }
 }
 
-// The path was in the segment's zone at this distance, or less than the tolerance before it.
+// The path was in the segment's zone at this distance, or less than the tolerance's reach before
+// it.
 pub spec fn is_recent<E>(
   segment: Segment,
   distance: Int,
@@ -90,7 +94,7 @@ pub spec fn is_recent<E>(
   tolerance: Tolerance,
   lookup: readonly fn(Point) -> Zone fails E,
 ) -> Bool {
-  any seen in max(segment.start.units, distance - tolerance.units + 1)..distance + 1 {
+  any seen in max(segment.start.units, distance - reach_of(tolerance) + 1)..distance + 1 {
     is_in(segment.zone, seen, points, lookup)
   }
 }
@@ -149,6 +153,8 @@ fn walk<E>(
     }
   }
 
+  // Rounding can stretch a step by up to a millimetre, and it mustn't then jump over a zone.
+  longest_step = max(tolerance - millimetre, millimetre)
   corner = end_of(segments)
   var start = corner
   while start < leg.end {
@@ -162,7 +168,7 @@ fn walk<E>(
     step = if start == corner or may_be_touch {
       millimetre
     } else {
-      min(tolerance, leg.end - start)
+      min(longest_step, leg.end - start)
     }
 
     take_step(leg, start, start + step, lookup, edit segments)
@@ -193,7 +199,7 @@ fn take_step<E>(
   claim every points: List<Point>, tolerance: Tolerance {
     if succeeds
         and leg.start <= start
-        and end - start <= tolerance
+        and (end - start).units <= reach_of(tolerance)
         and lies_on(leg, points)
         and are_faithful(old segments, points, tolerance, lookup) {
       are_faithful(segments, points, tolerance, lookup)

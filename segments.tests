@@ -95,15 +95,15 @@ test "zones that differ in just one field are kept apart" {
 test "a rain rate that varies smoothly gets one segment for each step" {
   segments = split(legs_of([at(0, 0), at(10, 0)]), 0.5, point => zone("slope", point.east))
 
-  // Those are the first two millimetres, and 20 steps.
-  expect segments.size == 2 + 20
+  // Those are the first two millimetres, 20 steps of just under 500 m, and the 18 mm that's left.
+  expect segments.size == 2 + 20 + 1
 }
 
 test "a bad zone is reported with a point that's in it" {
   legs = legs_of([at(0, 0), at(10, 0)])
   expect split(legs, 1, point => zone("typo", 2.5 - point.east.floor())) fails Problem.bad_zone(
     zone("typo", -0.5),
-    at(3.000001, 0),
+    at(3.999997, 0),
   )
   expect split(legs, 1, _ => zone("gap", F64.nan())) fails Problem.bad_zone(_, _)
 }
