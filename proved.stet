@@ -16,6 +16,11 @@ pub port Climate {
 pub fn analyze_any_climate(points: [Point], tolerance: Tolerance) -> Hop uses Climate {
   claim terminates
   claim if succeeds { result.length.units == millimetres_along(points) }
+
+  rainzones.analyze(points, tolerance, Climate.zone_at)
+}
+
+pub fn asks_nothing_of_an_empty_path(points: [Point], tolerance: Tolerance) -> Hop uses Climate {
   claim if succeeds and result.length == 0 { Climate.zone_at never called }
   claim if goes_nowhere(points) { Climate.zone_at never called }
   claim if goes_nowhere(points) and are_finite(points) { succeeds and result.length == 0 }
@@ -29,6 +34,15 @@ pub fn refuses_only_bad_input(points: [Point], tolerance: Tolerance) -> Hop uses
   claim if are_finite(points) and millimetres_along(points) is not none {
     succeeds or fails Problem.attenuation_overflow or an_answer_was_bad()
   }
+
+  rainzones.analyze(points, tolerance, Climate.zone_at)
+}
+
+// The claims above only see the calls that go through `ask`, so there mustn't be any others. And
+// the lookup's own failure is the one that the caller gets.
+pub fn hides_no_answer(points: [Point], tolerance: Tolerance) -> Hop uses Climate {
+  claim Climate.zone_at.calls.size == segments.ask.calls.size
+  claim (fails NoData) == (Climate.zone_at failed _)
 
   rainzones.analyze(points, tolerance, Climate.zone_at)
 }

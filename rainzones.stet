@@ -79,6 +79,9 @@ pub fn Hop.segment_at(self, distance: Km) -> read Segment? {
   claim if result is some(segment) { segment.start <= distance < segment.end }
   claim @segments.count(segment => segment.start <= distance < segment.end)
     == if result is none { 0 } else { 1 }
+  claim every segment in @segments {
+    segment.has(distance) == (result is some(found) and identical(found, segment))
+  }
 
   proof segments.has_one_owner(@segments, @length, distance)
   if distance < 0 { return none }

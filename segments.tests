@@ -128,6 +128,13 @@ test "the lookup's own failure reaches the caller" {
   expect split(legs_of([at(0, 0), at(11, 0)]), some_tolerance(), map_sheet) fails OffTheMap {}
 }
 
+test "so does a failure that's met while a boundary is narrowed down" {
+  expect split(legs_of([at(0, 0), at(10, 0)]), 1, point => {
+    if 4.2 <= point.east < 4.9 { fail OffTheMap {} }
+    coast(point - 0.5)
+  }) fails OffTheMap {}
+}
+
 test "the lookup isn't asked about the far end, or anything beyond it" {
   expect split(legs_of([at(0, 0), at(10, 0)]), some_tolerance(), map_sheet).size == 2
 }
