@@ -47,8 +47,8 @@ pub type Hop {
   claim @total_attenuation >= 0 and @average_attenuation >= 0
 
 // Splits the line through the points wherever the lookup's answer changes, and adds up the
-// attenuation. The lookup is asked once for every `tolerance` of the way, so a zone that the path
-// is in for less than that may be missed. If the lookup fails, so does this, with the same failure.
+// attenuation. The lookup is asked in steps of just under the tolerance, so a zone that the path
+// is in for less than that may be missed. If the lookup fails, this gives the same failure.
 pub fn analyze<E>(
   points: [Point],
   tolerance: Tolerance,
