@@ -1,12 +1,7 @@
 # Notes
 
 ## Open questions about the spec
-- **Is the "path-averaged attenuation" in dB or in dB/km?** A hop gives both: the total in dB, and that total divided by the path's length.
-- **Should a long hop get a path reduction factor,** as in ITU-R P.530? The spec says that the total is the length-weighted sum, so none is applied. The total is what the hop loses if every zone has its rain rate at once.
-- **What about a zone that the path is in for less than the stated distance?** A lookup only answers about single points, so such a sliver can lie between two of them. It may be missed, and its length then counts toward the zone before it. Many slivers can add up to more than that distance. Bad data in a sliver is refused if the lookup is asked about it, and otherwise goes unseen.
-- **Should a sliver get a segment if the lookup names it while a boundary is narrowed down?** Taken as no, since each step is split at most once. With a stated distance of 1 km, a 900 m storm between two different zones can be seen and still left out. Splitting there too would count it, but a rain rate that varies smoothly would then get a segment for every millimetre, unless the splits had a limit.
-- **Which zone has a path that runs along a slanting boundary?** Floats can't hold the points of such a line, so each falls on one side or the other. The hop may get hundreds of short segments in both zones, and a total anywhere between theirs. Each point is still counted once. The alternative is to ask on both sides of the path and take the wetter zone.
-- **Does the path's far end belong to a segment?** Taken as no: the last segment is half-open like the rest.
+- **What should happen to a reference fade that's above 0 but under 10^-308 dB?** A float that small has too few digits to tell nearby percentages apart, so rule 7 can't hold for it. Taken as: it's answered as well as floats allow. The alternatives are to refuse it, or to call it 0. No real rain comes near.
 
 ## Rules that always hold
 1. The segments' lengths add up to the path's length, exactly.
@@ -15,8 +10,17 @@
 4. The total attenuation is the sum of each segment's length times its specific attenuation.
 5. A path of zero length has zero attenuation, and my lookup is never asked about it.
 6. Bad points or bad climate data give me a failure, and never a negative, infinite or NaN attenuation.
+7. The outage for the fade at a percentage is that percentage again, to one part in a billion, at 0.001 and 1 too. The exceptions are a reference fade of 0, whose outage is always "under", and the question above.
+8. Beyond rounding, the reference fade doesn't depend on the segments' order or names, and never falls when I add a stretch with less specific attenuation than all the rest.
+9. I never get a negative, infinite or NaN fade or outage.
 
 ## Other rules
+- A hop gives its attenuation both in dB and in dB/km.
+- The total has no path reduction factor. It's what the hop loses if every zone has its rain rate at once.
+- A zone that the path is in for less than the stated distance may be missed, and its length then counts toward the zone before it. Many such slivers can add up to more than that distance. Bad data in a sliver is refused if the lookup is asked about it, and otherwise goes unseen.
+- A sliver may be missed even if the lookup named it while a boundary was narrowed down, since each step is split at most once.
+- Rounding decides the zones of a path that runs along a slanting boundary. The hop may get hundreds of short segments in both zones, and a total anywhere between theirs. Each point is still counted once.
+- The path's far end is in no segment.
 - A corner's distance is the sum of the legs before it, rounded once to the millimetre, with a tie going to the even one. A leg that adds no millimetre is skipped.
 - A path with no points, with one point, or no longer than half a millimetre has zero length.
 - Two answers of the lookup are one zone only if the name, the rain rate and both coefficients are equal.
@@ -24,3 +28,8 @@
 - A path that only touches a zone at its start or at a corner gets a segment of one millimetre there.
 - A rain rate that varies smoothly gets one segment for each step, at the rate where that segment starts. So the total depends a little on which end the path starts from, and less so with a shorter stated distance.
 - A zone with a rain rate of 0 has no attenuation, even if its alpha is 0. It's still refused if a coefficient is negative or isn't finite.
+- The reference fade is the largest fade of any group, where a group is all the segments with at least some specific attenuation above zero. A tie goes to the longer group. A hop with no attenuation has 0 dB, length 0 and factor 1.
+- The fade at 0.01% comes from the same formula as the others, so it's slightly less than the reference fade.
+- A margin above the fade at 0.001% is "under 0.001%", and one below the fade at 1% is "over 1%". A margin that equals either gets a figure.
+- The three questions fail for a frequency outside 1 to 100 GHz, a hop over 60 km, a percentage outside 0.001 to 1, a negative margin, or a number that isn't finite, even on a dry or empty hop. If several are wrong, the percentage or margin is reported first, then the frequency, then the length.
+- If the reference fade overflows, all three questions fail. If only the fade at some percentages does, just those fades fail, and the outage is still given.
