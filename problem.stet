@@ -1,4 +1,4 @@
-// The ways in which a hop can be refused.
+// The ways in which a hop, or a question about it, can be refused.
 
 import ./path { Point }
 import ./zone { Zone }
@@ -17,6 +17,19 @@ pub Problem is Shown {
       :bad_zone(zone, point) => "zone {zone.name}, at {point.east} km east and {point.north} km "
         + "north, has a figure that's negative, not a number or too large"
       :attenuation_overflow => "the attenuation is too large for a float"
+    }
+  }
+}
+
+// Why a hop's fade or outage can't be given.
+pub type FadeProblem = bad_frequency(F64) | hop_too_long | fade_overflow
+
+pub FadeProblem is Shown {
+  fn text(self) -> Text {
+    match self {
+      :bad_frequency(frequency) => "the frequency must be from 1 to 100 GHz, but is {frequency}"
+      :hop_too_long => "the hop is over 60 km, which is too long to give a fade for"
+      :fade_overflow => "the fade is too large for a float"
     }
   }
 }

@@ -7,6 +7,7 @@ pub module
 
 must not panic
 
+import ./fade
 import ./path
 import ./problem
 import ./segments
@@ -28,6 +29,11 @@ pub type Zone = zone.Zone
 pub type Segment = segments.Segment
 
 pub type Problem = problem.Problem
+
+// A fade in dB, with the length and the factor r of the group of segments that causes it.
+pub type ReferenceFade = fade.ReferenceFade
+
+pub type FadeProblem = problem.FadeProblem
 
 // A path that has been split into its rain zones.
 pub type Hop {
@@ -86,4 +92,13 @@ pub fn Hop.segment_at(self, distance: Km) -> read Segment? {
   proof segments.has_one_owner(@segments, @length, distance)
   if distance < 0 { return none }
   @segments.get(@segments.partition_point(segment => segment.end <= distance))
+}
+
+// Returns the fade that ITU-R P.530 scales to each percentage of the year. It's the largest of any
+// group of the wettest segments, which is this package's own extension of P.530.
+//
+// The frequency is in GHz, from 1 to 100, and must be the one that the zones' coefficients are for.
+// Rain rates are taken as those exceeded for 0.01% of the year. The hop can be up to 60 km long.
+pub fn Hop.reference_fade(self, frequency: F64) -> ReferenceFade fails FadeProblem {
+  fade.reference(@segments, frequency)
 }

@@ -1,0 +1,92 @@
+// Compares fades with a plain model, and tries the rules that always hold on generated hops.
+import rainzones { Hop, Km, ReferenceFade, Zone }
+import random
+import ../helpers { due_east }
+
+// There are few figures, so that stretches often share a specific attenuation, even across zones.
+const rain_rates = [0.0, 0.5, 1.0, 2.0, 4.0, 16.0, 42.0, 150.0]
+const alphas = [0.0, 0.5, 1.0, 2.0]
+const ks = [0.0, 0.0625, 0.25, 1.0]
+
+type Quarter = Int where 0 <= it <= 3
+type Eighth = Int where 0 <= it <= 7
+type Decametres = Int where 1 <= it <= 800
+data Stretch { length: Decametres, rain_rate: Eighth, k: Quarter, alpha: Quarter }
+type Stretches = List<Stretch> where it.size <= 6
+type Gigahertz = Int where 1 <= it <= 100
+
+fn Stretch.zone(self, name: Str = "") -> Zone {
+  Zone { name, rain_rate: rain_rates[@rain_rate], k: ks[@k], alpha: alphas[@alpha] }
+}
+
+fn Stretch.width(self) -> Km { Km.units(@length * 10_000) }
+
+fn Stretch.specific_attenuation(self) -> F64 {
+  zone = @zone()
+  if zone.rain_rate == 0 { 0.0 } else { zone.k * zone.rain_rate.pow(zone.alpha) }
+}
+
+fn Stretch.attenuation(self) -> F64 { @specific_attenuation() * F64(@width()) }
+
+fn hop_of(stretches: [Stretch]) -> Hop {
+  due_east(stretches.map(stretch => (stretch.width(), stretch.zone())))
+}
+
+fn is_close(found: F64, expected: F64) -> Bool { found.is_near(expected, expected * 1e-12) }
+
+fn are_close(found: ReferenceFade, expected: ReferenceFade) -> Bool {
+  is_close(found.attenuation, expected.attenuation)
+    and is_close(found.factor, expected.factor)
+    and found.length == expected.length
+}
+
+// Gathers each group afresh, and works in dB.
+fn model_reference(stretches: [Stretch], f: F64) -> ReferenceFade {
+  var best = ReferenceFade { attenuation: 0, length: 0, factor: 1 }
+  for least in stretches.map(stretch => stretch.specific_attenuation()) {
+    if least == 0 { continue }
+    group = stretches.filter(stretch => stretch.specific_attenuation() >= least)
+    length = group.sum(stretch => stretch.width())
+    var a = 0.0, weighted = 0.0
+    for stretch in group {
+      a += stretch.attenuation()
+      weighted += stretch.attenuation() * stretch.zone().rain_rate.pow(0.073 * stretch.zone().alpha)
+    }
+
+    (d, w) = (F64(length), weighted / a)
+    r = 1 / max(0.477 * d.pow(0.633) * w * f.pow(0.123) - 10.579 * (1 - (-0.024 * d).exp()), 0.4)
+    if (a * r, length) > (best.attenuation, best.length) {
+      best = ReferenceFade { attenuation: a * r, length, factor: r }
+    }
+  }
+
+  best
+}
+
+test "the reference fade agrees with the model" (stretches: Stretches, frequency: Gigahertz) {
+  f = F64(frequency)
+  expect are_close(hop_of(stretches).reference_fade(f), model_reference(stretches, f))
+}
+
+test "the reference fade doesn't depend on the segments' order or names" (
+  stretches: Stretches,
+  frequency: Gigahertz,
+  seed: u64,
+) {
+  var shuffled = copy stretches, rng = random.new(seed)
+  rng.shuffle(edit shuffled)
+  renamed = due_east(shuffled.map(stretch => (stretch.width(), stretch.zone("{rng.below(3)}"))))
+  f = F64(frequency)
+  expect are_close(renamed.reference_fade(f), hop_of(stretches).reference_fade(f))
+}
+
+test "adding a stretch that's quieter than all the rest never lowers the reference fade" (
+  stretches: Stretches,
+  frequency: Gigahertz,
+) {
+  least = stretches.map(stretch => stretch.specific_attenuation()).min() else return
+  without = hop_of(stretches.filter(stretch => stretch.specific_attenuation() > least))
+  f = F64(frequency)
+  expect hop_of(stretches).reference_fade(f).attenuation
+    >= without.reference_fade(f).attenuation * (1 - 1e-12)
+}
