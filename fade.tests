@@ -1,26 +1,10 @@
-import ./helpers { at, due_east, losing, rain }
+import ./helpers { due_east, hop_at_7_ghz, hop_without_loss, losing, mixed_hop, rain, uniform_hop }
 import ./rainzones { Hop, Zone }
 
 // The reference fade and its working, rounded as a planner would show them.
 fn working(hop: Hop, frequency: F64 = 18) -> Text {
   found = hop.reference_fade(frequency)
   "{found.attenuation.to_fixed(3)} dB, {F64(found.length)} km, r = {found.factor.to_fixed(4)}"
-}
-
-fn uniform_hop() -> Hop {
-  due_east(each([(13, rain(42))], [(4, Zone { ..rain(42), name: "coast" }), (9, rain(42))]))
-}
-
-fn hop_at_7_ghz(length: Km) -> Hop {
-  due_east([(length, Zone { ..rain(42), k: 0.001915, alpha: 1.481 })])
-}
-
-fn hop_without_loss() -> Hop {
-  each(
-    rainzones.analyze([at(0, 0)], 0.01, _ => rain(42)),
-    due_east([(10, rain(0))]),
-    due_east([(10, Zone { ..rain(42), k: 0 })]),
-  )
 }
 
 test "one rain rate gives P.530's fade, whatever its zones are named, and the total stays" {
@@ -31,7 +15,7 @@ test "one rain rate gives P.530's fade, whatever its zones are named, and the to
 
 test "lighter rain counts if it makes the fade larger" {
   expect due_east([(5, rain(42))]).reference_fade(18).attenuation.to_fixed(3) == "15.101"
-  expect working(due_east([(5, rain(42)), (8, rain(28))])) == "23.737 dB, 13 km, r = 0.5789"
+  expect working(mixed_hop()) == "23.737 dB, 13 km, r = 0.5789"
 }
 
 test "a long quiet stretch doesn't dilute the storms on either side of it" {
@@ -84,7 +68,7 @@ test "a hop may be 60 km long, but no longer, even if it's dry" {
 }
 
 test "the frequency has to be from 1 to 100 GHz, even on a dry or empty hop" {
-  hop = each(due_east([(5, rain(42)), (8, rain(28))]), hop_without_loss())
+  hop = each(mixed_hop(), hop_without_loss())
   expect hop.reference_fade(each(1.0, 100.0)) succeeds
   bad = each(0.5, 0.999, 100.001, F64.nan(), F64.infinity())
   expect hop.reference_fade(bad) fails :bad_frequency(given) and given.bits() == bad.bits()
@@ -113,5 +97,6 @@ fn message(problem: FadeProblem) -> Text { "{problem}" }
 test message {
   :bad_frequency(0.5) => "the frequency must be from 1 to 100 GHz, but is 0.5"
   :hop_too_long       => "the hop is over 60 km, which is too long to give a fade for"
+  :bad_percent(0)     => "the percentage must be from 0.001 to 1, but is 0"
   :fade_overflow      => "the fade is too large for a float"
 }

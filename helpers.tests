@@ -35,3 +35,21 @@ pub fn due_east(stretches: [(Km, Zone)]) -> Hop {
     panic("the lookup isn't asked about the far end")
   })
 }
+
+pub fn uniform_hop() -> Hop {
+  due_east(each([(13, rain(42))], [(4, Zone { ..rain(42), name: "coast" }), (9, rain(42))]))
+}
+
+pub fn hop_at_7_ghz(length: Km) -> Hop {
+  due_east([(length, Zone { ..rain(42), k: 0.001915, alpha: 1.481 })])
+}
+
+pub fn hop_without_loss() -> Hop {
+  each(
+    rainzones.analyze([at(0, 0)], 0.01, _ => rain(42)),
+    due_east([(10, rain(0))]),
+    due_east([(10, Zone { ..rain(42), k: 0 })]),
+  )
+}
+
+pub fn mixed_hop() -> Hop { due_east([(5, rain(42)), (8, rain(28))]) }

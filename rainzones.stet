@@ -8,6 +8,7 @@ pub module
 must not panic
 
 import ./fade
+import ./outage
 import ./path
 import ./problem
 import ./segments
@@ -101,4 +102,10 @@ pub fn Hop.segment_at(self, distance: Km) -> read Segment? {
 // Rain rates are taken as those exceeded for 0.01% of the year. The hop can be up to 60 km long.
 pub fn Hop.reference_fade(self, frequency: F64) -> ReferenceFade fails FadeProblem {
   fade.reference(@segments, frequency)
+}
+
+// Returns the fade in dB that's exceeded for a percentage of the year, from 0.001 to 1. The
+// frequency and the hop are as for `reference_fade`.
+pub fn Hop.fade_exceeded(self, frequency: F64, percent: F64) -> F64 fails FadeProblem {
+  outage.fade_exceeded(@segments, frequency, percent)
 }

@@ -90,3 +90,25 @@ test "adding a stretch that's quieter than all the rest never lowers the referen
   expect hop_of(stretches).reference_fade(f).attenuation
     >= without.reference_fade(f).attenuation * (1 - 1e-12)
 }
+
+// Percentages from 1 down to 0.001, with as many in each decade.
+type Rarity = Int where 0 <= it <= 3000
+
+fn percent_of(rarity: Rarity) -> F64 { 10.0.pow(-F64(rarity) / 1000) }
+
+fn model_fade(stretches: [Stretch], f: F64, p: F64) -> F64 {
+  c0 = 0.12 + if f < 10 { 0.0 } else { 0.4 * (f.log10() - 1).pow(0.8) }
+  c1 = 0.07.pow(c0) * 0.12.pow(1 - c0)
+  c2 = 0.855 * c0 + 0.546 * (1 - c0)
+  c3 = 0.139 * c0 + 0.043 * (1 - c0)
+  model_reference(stretches, f).attenuation * c1 / p.pow(c2 + c3 * p.log10())
+}
+
+test "the fade at a percentage agrees with the model" (
+  stretches: Stretches,
+  frequency: Gigahertz,
+  rarity: Rarity,
+) {
+  (f, p) = (F64(frequency), percent_of(rarity))
+  expect is_close(hop_of(stretches).fade_exceeded(f, p), model_fade(stretches, f, p))
+}
