@@ -98,5 +98,6 @@ test message {
   :bad_frequency(0.5) => "the frequency must be from 1 to 100 GHz, but is 0.5"
   :hop_too_long       => "the hop is over 60 km, which is too long to give a fade for"
   :bad_percent(0)     => "the percentage must be from 0.001 to 1, but is 0"
+  :bad_margin(-1)     => "the margin must be finite and at least 0 dB, but is -1"
   :fade_overflow      => "the fade is too large for a float"
 }

@@ -8,12 +8,60 @@ import ./segments { Segment }
 const rarest = 0.001
 const commonest = 1.0
 
+const minutes_in_year = 365.25 * 24 * 60
+
+// How much of the year the fade exceeds a margin. The formula has no figure beyond its range.
+pub type Outage =
+  | under  // Less than 0.001%.
+  | about(Downtime)
+  | over  // More than 1%.
+
+// A share of the year, as a percentage and in minutes.
+pub data Downtime { percent: F64, minutes: F64 }
+
+pub Outage is Shown {
+  fn text(self) -> Text {
+    match self {
+      :under => "under 0.001%"
+      :about(downtime) =>
+        "{downtime.percent.to_fixed(6)}%, or {downtime.minutes.to_fixed(2)} minutes a year"
+      :over => "over 1%"
+    }
+  }
+}
+
 // Returns the fade in dB that's exceeded for this percentage of the year.
 pub fn fade_exceeded(segments: [Segment], frequency: F64, percent: F64) -> F64 fails FadeProblem {
   if not (rarest <= percent <= commonest) { fail :bad_percent(percent) }
   attenuation = scale(fade.reference(segments, frequency).attenuation, frequency, percent)
   if not attenuation.is_finite() { fail :fade_overflow }
   attenuation
+}
+
+// Returns how much of the year the fade exceeds a margin in dB.
+pub fn for_margin(segments: [Segment], frequency: F64, margin: F64) -> Outage fails FadeProblem {
+  if not (margin.is_finite() and margin >= 0) { fail :bad_margin(margin) }
+  reference = fade.reference(segments, frequency).attenuation
+
+  // If the rarest fade overflows, it's still above every margin, so that's no reason to fail.
+  if reference == 0 or margin > scale(reference, frequency, rarest) { return :under }
+  if margin < scale(reference, frequency, commonest) { return :over }
+  percent = find_percent(reference, frequency, margin)
+  :about(Downtime { percent, minutes: percent / 100 * minutes_in_year })
+}
+
+// Bisects for the percentage whose fade is the margin. Solving the formula instead could round to
+// a percentage outside the range, or give NaN where a fade has rounded to zero.
+fn find_percent(reference: F64, frequency: F64, margin: F64) -> F64 {
+  var low = rarest, high = commonest
+
+  // This many halvings leave no float between the two.
+  for _ in 0..64 {
+    middle = (low + high) / 2
+    if scale(reference, frequency, middle) >= margin { low = middle } else { high = middle }
+  }
+
+  low
 }
 
 // Scales a reference fade to a percentage of the year. It's infinite if it overflows.

@@ -24,12 +24,60 @@ test "a hop with no reference fade has no other answer either" {
   hop = each(mixed_hop(), hop_without_loss())
   frequency = each(0.5, 0.999, 100.001, F64.nan())
   expect hop.fade_exceeded(frequency, 0.01) fails :bad_frequency(_)
+  expect hop.outage(frequency, 0) fails :bad_frequency(_)
   expect hop_at_7_ghz(60.000001).fade_exceeded(7, 0.01) fails :hop_too_long
+  expect hop_at_7_ghz(60.000001).outage(7, 10) fails :hop_too_long
   expect due_east([(1, losing(1e308))]).fade_exceeded(18, 1) fails :fade_overflow
+  expect due_east([(1, losing(1e308))]).outage(18, 10) fails :fade_overflow
 }
 
 test "if the reference fade fits, only the fades that overflow are refused" {
   hop = due_east([(0.5, losing(1e308))])
   expect hop.fade_exceeded(18, 0.001) fails :fade_overflow
   expect hop.fade_exceeded(18, 0.01).is_near(1.2476e308, 1e304)
+  expect hop.outage(18, hop.fade_exceeded(18, 0.01)) is :about(downtime)
+    and downtime.percent.is_near(0.01, 1e-11)
+}
+
+fn outage_at_18_ghz(margin: F64) -> Text { "{mixed_hop().outage(18, margin)}" }
+
+test outage_at_18_ghz {
+  60 => "under 0.001%"
+  30 => "0.004934%, or 25.95 minutes a year"
+  20 => "0.015836%, or 83.29 minutes a year"
+  2  => "over 1%"
+  0  => "over 1%"
+}
+
+test "the fade at each end of the range has a figure, and the next float beyond it has none" {
+  (hop, frequency) = (mixed_hop(), each(1.0, 9.999, 10.0, 18.0, 100.0))
+  (deepest, shallowest) = (hop.fade_exceeded(frequency, 0.001), hop.fade_exceeded(frequency, 1))
+  expect hop.outage(frequency, deepest) is :about(downtime)
+    and 0.001 <= downtime.percent < 0.001 + 1e-12
+  expect hop.outage(frequency, shallowest) == :about(Downtime { percent: 1, minutes: 5259.6 })
+  expect hop.outage(frequency, deepest.nextafter(F64.infinity())) == :under
+  expect hop.outage(frequency, shallowest.nextafter(0)) == :over
+}
+
+test "a hop with no attenuation is under the range, even with no margin" {
+  expect hop_without_loss().outage(18, each(0.0, -0.0, 30.0)) == :under
+}
+
+test "a fade that rounds to zero still has an outage in the range" {
+  hop = due_east([(1, losing(5e-324))])
+  expect hop.reference_fade(18).attenuation > 0 and hop.fade_exceeded(18, 1) == 0
+  expect hop.outage(18, 0) is :about(downtime) and downtime.percent == 1
+}
+
+test "the margin has to be finite and not negative, even on a dry or empty hop" {
+  hop = each(mixed_hop(), hop_without_loss())
+  bad = each(-1.0, -5e-324, F64.infinity(), F64.nan())
+  expect hop.outage(18, bad) fails :bad_margin(given) and given.bits() == bad.bits()
+}
+
+test "a bad percentage or margin is reported first, and then a bad frequency" {
+  hop = hop_at_7_ghz(61)
+  expect hop.fade_exceeded(0, 0) fails :bad_percent(_)
+  expect hop.outage(0, -1) fails :bad_margin(_)
+  expect hop.reference_fade(0) fails :bad_frequency(_)
 }

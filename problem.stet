@@ -22,7 +22,12 @@ pub Problem is Shown {
 }
 
 // Why a hop's fade or outage can't be given.
-pub type FadeProblem = bad_frequency(F64) | hop_too_long | bad_percent(F64) | fade_overflow
+pub type FadeProblem =
+  | bad_frequency(F64)
+  | hop_too_long
+  | bad_percent(F64)
+  | bad_margin(F64)
+  | fade_overflow
 
 pub FadeProblem is Shown {
   fn text(self) -> Text {
@@ -30,6 +35,7 @@ pub FadeProblem is Shown {
       :bad_frequency(frequency) => "the frequency must be from 1 to 100 GHz, but is {frequency}"
       :hop_too_long => "the hop is over 60 km, which is too long to give a fade for"
       :bad_percent(percent) => "the percentage must be from 0.001 to 1, but is {percent}"
+      :bad_margin(margin) => "the margin must be finite and at least 0 dB, but is {margin}"
       :fade_overflow => "the fade is too large for a float"
     }
   }

@@ -34,6 +34,12 @@ pub type Problem = problem.Problem
 // A fade in dB, with the length and the factor r of the group of segments that causes it.
 pub type ReferenceFade = fade.ReferenceFade
 
+// How much of the year a margin is exceeded: `:under` 0.001%, `:about` a Downtime, or `:over` 1%.
+pub type Outage = outage.Outage
+
+// A share of the year, as a percentage and in minutes.
+pub type Downtime = outage.Downtime
+
 pub type FadeProblem = problem.FadeProblem
 
 // A path that has been split into its rain zones.
@@ -108,4 +114,10 @@ pub fn Hop.reference_fade(self, frequency: F64) -> ReferenceFade fails FadeProbl
 // frequency and the hop are as for `reference_fade`.
 pub fn Hop.fade_exceeded(self, frequency: F64, percent: F64) -> F64 fails FadeProblem {
   outage.fade_exceeded(@segments, frequency, percent)
+}
+
+// Returns how much of the year the fade exceeds a margin in dB, which undoes `fade_exceeded`. It's
+// always `:under` if the reference fade is 0.
+pub fn Hop.outage(self, frequency: F64, margin: F64) -> Outage fails FadeProblem {
+  outage.for_margin(@segments, frequency, margin)
 }

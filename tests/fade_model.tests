@@ -1,7 +1,7 @@
 // Compares fades with a plain model, and tries the rules that always hold on generated hops.
 import rainzones { Hop, Km, ReferenceFade, Zone }
 import random
-import ../helpers { due_east }
+import ../helpers { due_east, losing }
 
 // There are few figures, so that stretches often share a specific attenuation, even across zones.
 const rain_rates = [0.0, 0.5, 1.0, 2.0, 4.0, 16.0, 42.0, 150.0]
@@ -111,4 +111,65 @@ test "the fade at a percentage agrees with the model" (
 ) {
   (f, p) = (F64(frequency), percent_of(rarity))
   expect is_close(hop_of(stretches).fade_exceeded(f, p), model_fade(stretches, f, p))
+}
+
+test "the outage for the fade at a percentage is that percentage again" (
+  stretches: Stretches,
+  frequency: Gigahertz,
+  rarity: Rarity,
+) {
+  (hop, f) = (hop_of(stretches), F64(frequency))
+  for p in [0.001, percent_of(rarity), 1.0] {
+    outage = hop.outage(f, hop.fade_exceeded(f, p))
+    if model_reference(stretches, f).attenuation == 0 {
+      expect outage == :under
+    } else {
+      expect outage is :about(downtime)
+        and downtime.percent.is_near(p, p * 1e-9)
+        and downtime.minutes.is_near(p * 5259.6, p * 5259.6e-9)
+    }
+  }
+}
+
+test "that holds for the largest and smallest fades too" (frequency: Gigahertz, rarity: Rarity) {
+  f = F64(frequency)
+  for hop in [4e-308, 1e-150, 1e150, 1e308].map(loss => due_east([(0.1, losing(loss))])) {
+    for p in [0.001, percent_of(rarity), 1.0] {
+      expect hop.outage(f, hop.fade_exceeded(f, p)) is :about(downtime)
+        and downtime.percent.is_near(p, p * 1e-9)
+    }
+  }
+}
+
+// A zone whose figures may be of any size.
+type Exponent = Int where -1074 <= it <= 1023
+data WildStretch { length: Decametres, rain_rate: Exponent, k: Exponent, alpha: Quarter }
+type WildStretches = List<WildStretch> where it.size <= 4
+
+fn WildStretch.zone(self) -> Zone {
+  Zone { name: "", rain_rate: 1.0.ldexp(@rain_rate), k: 1.0.ldexp(@k), alpha: alphas[@alpha] }
+}
+
+test "no fade or outage is negative, infinite or NaN" (
+  stretches: WildStretches,
+  frequency: Gigahertz,
+  rarity: Rarity,
+  margin: Exponent,
+) {
+  hop = due_east(
+    stretches.map(stretch => (Km.units(stretch.length * 10_000), stretch.zone()))
+  ) catch _ {
+    return
+  }
+
+  f = F64(frequency)
+  reference = hop.reference_fade(f) catch :fade_overflow { return }
+  fade = hop.fade_exceeded(f, percent_of(rarity)) catch :fade_overflow { return }
+  expect 0 <= reference.attenuation < F64.infinity() and 0 < reference.factor <= 2.5
+  expect 0 <= fade < F64.infinity()
+  for tried in [0.0, fade, 1.0.ldexp(margin)] {
+    if hop.outage(f, tried) is :about(downtime) {
+      expect 0.001 <= downtime.percent <= 1 and 5 < downtime.minutes <= 5259.6
+    }
+  }
 }
