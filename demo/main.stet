@@ -45,4 +45,17 @@ fn main() {
   total = hop.total_attenuation.to_fixed(1)
   average = hop.average_attenuation.to_fixed(2)
   Console.print("{total} dB over {F64(hop.length)} km, or {average} dB/km on average")
+
+  reference = hop.reference_fade(18)
+  working = "{F64(reference.length)} km with a factor of {reference.factor.to_fixed(4)}"
+  Console.print("reference fade: {reference.attenuation.to_fixed(1)} dB, from {working}")
+  for percent in [0.001, 0.01, 0.1, 1.0] {
+    Console.print(
+      "fade for {percent}% of the year: {hop.fade_exceeded(18, percent).to_fixed(1)} dB"
+    )
+  }
+
+  for margin in [60.0, 35.0, 2.0] {
+    Console.print("outage with a {margin} dB margin: {hop.outage(18, margin)}")
+  }
 }

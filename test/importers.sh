@@ -10,16 +10,18 @@ stet new "$scratch/user" tool empty > /dev/null
 cd "$scratch/user"
 stet add "$package" radio/rainzones > /dev/null
 
-# Prints README.md's first or second block of code.
+# Prints README.md's nth block of code.
 readme_block() {
   awk -v wanted="$1" '/^```/ { fences++; next } fences == 2 * wanted - 1' "$package/README.md"
 }
 
-# The README's example prints what the README says.
-readme_block 1 > src/main.stet
-stet release
-readme_block 2 > "$scratch/expected"
-out/main | diff "$scratch/expected" -
+# Each of the README's examples prints what the README says.
+for example in 1 3; do
+  readme_block "$example" > src/main.stet
+  stet release
+  readme_block $((example + 1)) > "$scratch/expected"
+  out/main | diff "$scratch/expected" -
+done
 
 # Any kind of lookup can be released, even by a program that mustn't panic.
 cat > src/main.stet <<'STET'
@@ -56,10 +58,14 @@ fn main() {
   ]
 
   for hop in hops { Console.print(hop.total_attenuation.to_fixed(1)) }
+
+  // So can the questions about fades.
+  Console.print(hops[0].reference_fade(18).length.text())
+  Console.print("{hops[0].outage(18, hops[0].fade_exceeded(18, 1) / 2)}")
 }
 STET
 stet release > "$scratch/report"
-test "$(out/main | tr "\n" " ")" = "10.0 10.0 10.0 10.0 "
+test "$(out/main | tr "\n" " ")" = "10.0 10.0 10.0 10.0 5.000000 over 1% "
 
 # That program claims nothing, so any claim in its report is one of the package's. Those are proved
 # again for each user's lookups, where they take minutes and can fail.
