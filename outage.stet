@@ -53,10 +53,14 @@ pub fn for_margin(segments: [Segment], frequency: F64, margin: F64) -> Outage fa
 // Bisects for the percentage whose fade is the margin. Solving the formula instead could round to
 // a percentage outside the range, or give NaN where a fade has rounded to zero.
 fn find_percent(reference: F64, frequency: F64, margin: F64) -> F64 {
+  claim rarest <= result <= commonest
+
   var low = rarest, high = commonest
 
   // This many halvings leave no float between the two.
   for _ in 0..64 {
+    invariant rarest <= low <= commonest and rarest <= high <= commonest
+
     middle = (low + high) / 2
     if scale(reference, frequency, middle) >= margin { low = middle } else { high = middle }
   }

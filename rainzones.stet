@@ -107,17 +107,57 @@ pub fn Hop.segment_at(self, distance: Km) -> read Segment? {
 // The frequency is in GHz, from 1 to 100, and must be the one that the zones' coefficients are for.
 // Rain rates are taken as those exceeded for 0.01% of the year. The hop can be up to 60 km long.
 pub fn Hop.reference_fade(self, frequency: F64) -> ReferenceFade fails FadeProblem {
+  claim terminates
+  claim (fails FadeProblem.bad_frequency(_)) == not (1 <= frequency <= 100)
+  claim (fails FadeProblem.hop_too_long) == (1 <= frequency <= 100 and @length > 60)
+  claim if 1 <= frequency <= 100 and @length <= 60 { succeeds or fails FadeProblem.fade_overflow }
+  claim if succeeds { result.attenuation >= 0 and result.attenuation.is_finite() }
+  claim if succeeds { 0 <= result.length <= @length and 0 <= result.factor <= 2.5 }
+  claim if 1 <= frequency <= 100 and @length <= 60 and fade.are_dry(@segments) {
+    succeeds and result == ReferenceFade { attenuation: 0, length: 0, factor: 1 }
+  }
+
   fade.reference(@segments, frequency)
 }
 
 // Returns the fade in dB that's exceeded for a percentage of the year, from 0.001 to 1. The
 // frequency and the hop are as for `reference_fade`.
 pub fn Hop.fade_exceeded(self, frequency: F64, percent: F64) -> F64 fails FadeProblem {
+  claim terminates
+  claim (fails FadeProblem.bad_percent(_)) == not (0.001 <= percent <= 1)
+  claim if succeeds {
+    1 <= frequency <= 100 and @length <= 60 and result.is_finite()
+  }
+
+  claim if 0.001 <= percent <= 1 and 1 <= frequency <= 100 and @length <= 60 {
+    succeeds or fails FadeProblem.fade_overflow
+  }
+
   outage.fade_exceeded(@segments, frequency, percent)
 }
 
 // Returns how much of the year the fade exceeds a margin in dB, which undoes `fade_exceeded`. It's
 // always `:under` if the reference fade is 0.
 pub fn Hop.outage(self, frequency: F64, margin: F64) -> Outage fails FadeProblem {
+  claim terminates
+  claim (fails FadeProblem.bad_margin(_)) == not (0 <= margin < F64.infinity())
+  claim succeeds == (0 <= margin < F64.infinity() and @reference_fade(frequency) returns _)
+  claim if succeeds and result is :about(downtime) {
+    0.001 <= downtime.percent <= 1 and downtime.minutes.is_near(downtime.percent * 5259.6, 1e-9)
+  }
+
+  claim if succeeds and @reference_fade(frequency) returns reference {
+    if reference.attenuation == 0 {
+      result == :under
+    } else if @fade_exceeded(frequency, 0.001) returns deepest
+        and @fade_exceeded(frequency, 1) returns shallowest {
+      match result {
+        :under => margin > deepest
+        :about(_) => shallowest <= margin <= deepest
+        :over => margin < shallowest
+      }
+    }
+  }
+
   outage.for_margin(@segments, frequency, margin)
 }
