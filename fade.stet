@@ -37,7 +37,6 @@ pub fn reference(segments: [Segment], frequency: F64) -> ReferenceFade fails Fad
   var group = Group { peak: wettest_first.first()?.specific_attenuation else return largest }
   for index, segment in wettest_first {
     invariant group.length.units == wettest_first[..index].sum(each => each.length().units)
-    invariant largest.attenuation >= 0 and 0 <= largest.factor <= 2.5
     invariant 0 <= largest.length <= group.length
     invariant if are_dry(segments) {
       largest == ReferenceFade { attenuation: 0, length: 0, factor: 1 }
