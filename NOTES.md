@@ -1,18 +1,20 @@
 # Notes
 
 ## Open questions about the spec
-- **What should happen to a reference fade that's above 0 but under 10^-308 dB?** A float that small has too few digits to tell nearby percentages apart, so rule 7 can't hold for it. Taken as: it's answered as well as floats allow. The alternatives are to refuse it, or to call it 0. No real rain comes near.
+- **Should the rows in whole metres add up to the foot of the table, even if one then isn't at its nearest metre?** The ticket rounds every length to the nearest metre, but two segments of 1000.4 m would then be 1000 and 1000 over a foot of 2001, against rule 1 and SPEC.md. Taken as: rule 1 wins, on just those hops, so these rows are 1001 and 1000. The alternative is to exempt the table from rule 1, and let its column not add up.
 
 ## Rules that always hold
-1. The segments' lengths add up to the path's length, exactly.
+1. The segments' lengths add up to the path's length, exactly. So do the rows in whole metres, to the foot of their table.
 2. Every point before the path's far end is in exactly one segment. A boundary point is in the segment that starts there.
 3. If my stated distance is 2 mm or more, no zone that the path stays in for that distance is missed. Its two ends are found to within that distance, except where the path leaves it for less than that and comes back.
 4. The total attenuation is the sum of each segment's length times its specific attenuation.
 5. A path of zero length has zero attenuation, and my lookup is never asked about it.
 6. Bad points or bad climate data give me a failure, and never a negative, infinite or NaN attenuation.
-7. The outage for the fade at a percentage is that percentage again, to one part in a billion, at 0.001 and 1 too. The exceptions are a reference fade of 0, whose outage is always "under", and the question above.
+7. The outage for the fade at a percentage is that percentage again, to one part in a billion, at 0.001 and 1 too. The exceptions are a reference fade of 0, whose outage is always "under", and one under 10^-308 dB.
 8. Beyond rounding, the reference fade doesn't depend on the segments' order or names, and never falls when I add a stretch with less specific attenuation than all the rest.
 9. I never get a negative, infinite or NaN fade or outage.
+10. The rows in whole metres are the hop's segments, one each, in order along the path.
+11. No length in that table is negative, or a metre or more from the exact one.
 
 ## Other rules
 - A hop gives its attenuation both in dB and in dB/km.
@@ -33,3 +35,8 @@
 - A margin above the fade at 0.001% is "under 0.001%", and one below the fade at 1% is "over 1%". A margin that equals either gets a figure.
 - The three questions fail for a frequency outside 1 to 100 GHz, a hop over 60 km, a percentage outside 0.001 to 1, a negative margin, or a number that isn't finite, even on a dry or empty hop. If several are wrong, the percentage or margin is reported first, then the frequency, then the length.
 - If the reference fade overflows, all three questions fail. If only the fade at some percentages does, just those fades fail, and the outage is still given.
+- A reference fade above 0 but under 10^-308 dB is answered as well as floats allow.
+- The hop's length in whole metres is the nearest, and half a metre goes up. So is each row's, whenever those add up to the hop's.
+- If they don't add up, as few rows as possible are rounded the other way, starting with those closest to half a metre. Of two rows with the same fraction of a metre, the earlier gets the extra metre first. So equal segments can differ by a metre, and one under half a metre can show as 1 m.
+- A row of 0 m is kept, and rows are never merged, even if they have the same name. A hop of zero length has no rows, and is 0 m.
+- Listing a hop in whole metres never fails, even over 60 km. It doesn't ask the lookup or change the hop.
