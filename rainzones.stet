@@ -8,6 +8,7 @@ pub module
 must not panic
 
 import ./fade
+import ./metres
 import ./outage
 import ./path
 import ./problem
@@ -41,6 +42,12 @@ pub type Outage = outage.Outage
 pub type Downtime = outage.Downtime
 
 pub type FadeProblem = problem.FadeProblem
+
+// A hop's `rows` and its length in whole `metres`, for a report.
+pub type MetreTable = metres.MetreTable
+
+// A segment's zone `name`, and its length in whole `metres`.
+pub type MetreRow = metres.MetreRow
 
 // A path that has been split into its rain zones.
 pub type Hop {
@@ -100,6 +107,11 @@ pub fn Hop.segment_at(self, distance: Km) -> read Segment? {
   if distance < 0 { return none }
   @segments.get(@segments.partition_point(segment => segment.end <= distance))
 }
+
+// Returns a row for each segment, and the hop's length, in whole metres. Lengths are rounded to the
+// nearest metre, and half a metre goes up. If the rows wouldn't then add up to the hop's length,
+// those closest to half a metre are rounded the other way until they do.
+pub fn Hop.in_whole_metres(self) -> MetreTable { metres.table_of(@segments, @length) }
 
 // Returns the fade that ITU-R P.530 scales to each percentage of the year. It's the largest of any
 // group of the wettest segments, which is this package's own extension of P.530.

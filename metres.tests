@@ -1,0 +1,87 @@
+import ./helpers { at, due_east, rain }
+import ./path { Point }
+import ./rainzones { Hop }
+import ./zone { Zone }
+
+fn named(name: Str, rain_rate: F64 = 28) -> Zone { Zone { ..rain(rain_rate), name } }
+
+fn coast_until(shore: F64, point: Point) -> Zone {
+  if point.east < shore { named("coast", 42) } else { named("inland") }
+}
+
+fn listed(hop: Hop) -> Text {
+  listing = hop.in_whole_metres()
+  "{listing.rows.map(row => "{row.name} {row.metres}").join(", ")} = {listing.metres}"
+}
+
+test "each segment gets a row, with its zone's name and its length" {
+  hop = rainzones.analyze([at(0, 0), at(8, 6), at(8, 9)], 0.01, point => coast_until(4, point))
+  expect listed(hop) == "coast 5000, inland 8000 = 13000"
+}
+
+test "the rows are rounded, and the hop isn't" {
+  hop = rainzones.analyze([at(0, 0), at(2.0001, 0)], 0.01, point => coast_until(1.2344, point))
+  expect listed(hop) == "coast 1234, inland 766 = 2000"
+  expect hop.segments.map(segment => segment.length()) == [1.2344, 0.7657]
+  expect hop.total_attenuation.to_fixed(4) == "6.9749"
+}
+
+fn plain_to(east: F64, north: F64) -> Text {
+  listed(rainzones.analyze([at(0, 0), at(east, north)], 0.01, _ => named("plain")))
+}
+
+test plain_to {
+  2.0005, 0   => "plain 2001 = 2001"
+  2.000499, 0 => "plain 2000 = 2000"
+  0.0004, 0   => "plain 0 = 0"
+  100, 100    => "plain 141421 = 141421"
+}
+
+test "a zone that's only touched keeps its row" {
+  hop = rainzones.analyze([at(4, 0), at(0, 0)], 0.01, point => coast_until(4, point))
+  expect listed(hop) == "inland 0, coast 4000 = 4000"
+}
+
+test "neighbours with the same name aren't merged" {
+  hop = due_east([(1, named("plain")), (2, named("plain", 42)), (0.5, named("plain"))])
+  expect listed(hop) == "plain 1000, plain 2000, plain 500 = 3500"
+}
+
+test "a hop of zero length has no rows" {
+  hop = rainzones.analyze(List.filled(each(0..3), at(7, -2)), 0.01, _ => named("plain"))
+  expect hop.in_whole_metres() == MetreTable { rows: [], metres: 0 }
+}
+
+// The rows and the foot for a hop whose segments have these lengths.
+fn rounded(lengths: List<Km>) -> (List<Int>, Int) {
+  stretches = List.filled_by(lengths.size, index => (lengths[index], named("{index}")))
+  listing = due_east(stretches).in_whole_metres()
+  (listing.rows.map(row => row.metres), listing.metres)
+}
+
+test "every row is at its nearest metre if those add up, wherever the boundaries are" {
+  expect rounded([0.1004, 0.1004, 0.1006, 0.1006]) == ([100, 100, 101, 101], 402)
+  expect rounded([0.100499, 0.1005]) == ([100, 101], 201)
+}
+
+test "if the nearest metres come to too little, the row that's closest to a half goes up" {
+  expect rounded([0.1003, 0.1, 0.1004, 0.1002]) == ([100, 100, 101, 100], 401)
+}
+
+test "if they come to too much, the row that's closest to a half goes down" {
+  expect rounded([0.1007, 0.1006, 0.1, 0.1008]) == ([101, 100, 100, 101], 402)
+}
+
+test "of rows with the same fraction, the earlier ones get the extra metres" {
+  expect rounded([1.0004, 1.0004]) == ([1001, 1000], 2001)
+  expect rounded([1.0005, 1.0005]) == ([1001, 1000], 2001)
+  expect rounded(List.filled(5, Km.units(20_400))) == ([21, 21, 20, 20, 20], 102)
+}
+
+test "the longest length that a Km can hold is rounded without overflow" {
+  longest = Km.units(Int.max_value())
+  segment = Segment { start: 0, end: longest, zone: named("plain"), specific_attenuation: 0 }
+  metres = 9_223_372_036_854_776
+  expect table_of([segment], longest)
+    == MetreTable { rows: [MetreRow { name: "plain", metres }], metres }
+}
