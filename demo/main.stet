@@ -21,6 +21,8 @@ fn zone_at_18_ghz(name: Str, rain_rate: F64) -> Zone {
   Zone { name, rain_rate, k: 0.07078, alpha: 1.0818 }
 }
 
+fn print_metres(label: Str, metres: Int) { Console.print(label + "{metres}".pad_start(9)) }
+
 fn main() {
   regions = [
     Region { name: "coast", centre: Point { east: 0, north: 0 }, radius: 4, rain_rate: 42 },
@@ -58,4 +60,9 @@ fn main() {
   for margin in [60.0, 35.0, 2.0] {
     Console.print("outage with a {margin} dB margin: {hop.outage(18, margin)}")
   }
+
+  listing = hop.in_whole_metres()
+  Console.print("zone    metres")
+  for row in listing.rows { print_metres(row.name, row.metres) }
+  print_metres("total", listing.metres)
 }

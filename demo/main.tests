@@ -1,6 +1,6 @@
 import system { FakeStdout }
 
-test "the ridge splits the plain in two, and the fades and outages follow" {
+test "the ridge splits the plain in two, and the fades, outages and whole metres follow" {
   var stdout = FakeStdout.new()
   _ = with Console = edit stdout, Log = system.FakeLog.new() { main() }
   expect stdout.out.utf8_lossy().lines() == [
@@ -18,5 +18,11 @@ test "the ridge splits the plain in two, and the fades and outages follow" {
     "outage with a 60 dB margin: under 0.001%",
     "outage with a 35 dB margin: 0.006451%, or 33.93 minutes a year",
     "outage with a 2 dB margin: over 1%",
+    "zone    metres",
+    "coast     4000",
+    "plain     2882",
+    "ridge     2236",
+    "plain     7882",
+    "total    17000",
   ]
 }

@@ -16,7 +16,7 @@ readme_block() {
 }
 
 # Each of the README's examples prints what the README says.
-for example in 1 3; do
+for example in 1 3 5; do
   readme_block "$example" > src/main.stet
   stet release
   readme_block $((example + 1)) > "$scratch/expected"
@@ -62,10 +62,13 @@ fn main() {
   // So can the questions about fades.
   Console.print(hops[0].reference_fade(18).length.text())
   Console.print("{hops[0].outage(18, hops[0].fade_exceeded(18, 1) / 2)}")
+
+  // And so can the table in whole metres.
+  for row in hops[1].in_whole_metres().rows { Console.print("{row.metres}") }
 }
 STET
 stet release > "$scratch/report"
-test "$(out/main | tr "\n" " ")" = "10.0 10.0 10.0 10.0 5.000000 over 1% "
+test "$(out/main | tr "\n" " ")" = "10.0 10.0 10.0 10.0 5.000000 over 1% 1667 3333 "
 
 # That program claims nothing, so any claim in its report is one of the package's. Those are proved
 # again for each user's lookups, where they take minutes and can fail.
