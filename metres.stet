@@ -3,21 +3,63 @@
 import ./path { Km }
 import ./segments { Segment }
 
+part proofs/metres
+
 // A segment's zone name, and its length.
 pub data MetreRow { name: Text, metres: Int }
 
 // A row for each segment, in order along the path, and the hop's length, which they add up to.
 pub data MetreTable { rows: List<MetreRow>, metres: Int }
 
+// Each segment has a row with its zone's name, and a length that's less than a metre out.
+pub spec fn are_rows_of(rows: [MetreRow], segments: [Segment]) -> Bool {
+  rows.size == segments.size and every index, row in rows { is_row_of(row, segments[index]) }
+}
+
+spec fn is_row_of(row: MetreRow, segment: Segment) -> Bool {
+  error = 1000 * row.metres - (segment.end.units - segment.start.units)
+  row.name == segment.zone.name and row.metres >= 0 and -1000 < error < 1000
+}
+
+// The segment's length to the nearest metre, with half a metre going up.
+pub spec fn nearest(segment: Segment) -> Int {
+  (segment.end.units - segment.start.units + 500) / 1000
+}
+
 // Rounds every row down, and gives the metres that are then spare to the rows that lost the most,
 // or to the earlier of two that lost the same. That puts each row at its nearest metre whenever
 // those add up to the hop's length, which rounding the boundaries wouldn't.
 pub fn table_of(segments: [Segment], length: Km) -> MetreTable {
+  spec is_whole_hop = segments.sum(segment => segment.length().units) == length.units
+
+  claim if length >= 0 { result.metres == (length.units + 500) / 1000 }
+  claim are_rows_of(result.rows, segments)
+  claim if is_whole_hop { result.rows.sum(row => row.metres) == result.metres }
+  claim if is_whole_hop and segments.sum(nearest) == result.metres {
+    every index, row in result.rows { row.metres == nearest(segments[index]) }
+  }
+
   spare = nearest_metre(segments.sum(remainder))
   cutoff = find_cutoff(segments, spare)
   var spare_for_ties = spare - count_above(segments, cutoff)
   var rows = List<MetreRow>()
-  for segment in segments {
+  spec ties = spare_for_ties
+  proof remainders_add_up(segments, cutoff)
+  proof remainders_add_up(segments, 499)
+  proof remainders_add_up(segments, 0)
+  for index, segment in segments {
+    invariant are_rows_of(rows, segments[..index])
+    invariant spare_for_ties
+      == max(0, ties - segments[..index].count(each => remainder(each) == cutoff))
+    invariant rows.sum(row => row.metres)
+      == segments[..index].sum(each => each.length().units / 1000)
+        + segments[..index].count(each => remainder(each) > cutoff)
+        + ties
+        - spare_for_ties
+    invariant if spare == count_above(segments, 499) {
+      every at, row in rows { row.metres == nearest(segments[at]) }
+    }
+
     var metres = segment.length().units / 1000
     if remainder(segment) > cutoff {
       metres += 1
@@ -34,8 +76,16 @@ pub fn table_of(segments: [Segment], length: Km) -> MetreTable {
 
 // Bisects for the least remainder that leaves a spare metre for every segment above it.
 fn find_cutoff(segments: [Segment], spare: Int) -> Int {
+  claim 0 <= result <= 999
+  claim if spare >= 0 { count_above(segments, result) <= spare }
+  claim result == 0 or count_above(segments, result - 1) > spare
+
   var low = 0, high = 999
   while low < high {
+    invariant if spare >= 0 { count_above(segments, high) <= spare }
+    invariant low == 0 or count_above(segments, low - 1) > spare
+    decreases high - low
+
     middle = (low + high) / 2
     if count_above(segments, middle) <= spare { high = middle } else { low = middle + 1 }
   }

@@ -111,7 +111,17 @@ pub fn Hop.segment_at(self, distance: Km) -> read Segment? {
 // Returns a row for each segment, and the hop's length, in whole metres. Lengths are rounded to the
 // nearest metre, and half a metre goes up. If the rows wouldn't then add up to the hop's length,
 // those closest to half a metre are rounded the other way until they do.
-pub fn Hop.in_whole_metres(self) -> MetreTable { metres.table_of(@segments, @length) }
+pub fn Hop.in_whole_metres(self) -> MetreTable {
+  claim terminates
+  claim result.metres == (@length.units + 500) / 1000
+  claim metres.are_rows_of(result.rows, @segments)
+  claim result.rows.sum(row => row.metres) == result.metres
+  claim if @segments.sum(metres.nearest) == result.metres {
+    every index, row in result.rows { row.metres == metres.nearest(@segments[index]) }
+  }
+
+  metres.table_of(@segments, @length)
+}
 
 // Returns the fade that ITU-R P.530 scales to each percentage of the year. It's the largest of any
 // group of the wettest segments, which is this package's own extension of P.530.
