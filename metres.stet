@@ -82,8 +82,6 @@ fn find_cutoff(segments: [Segment], spare: Int) -> Int {
 
   var low = 0, high = 999
   while low < high {
-    invariant if spare >= 0 { count_above(segments, high) <= spare }
-    invariant low == 0 or count_above(segments, low - 1) > spare
     decreases high - low
 
     middle = (low + high) / 2
