@@ -41,21 +41,23 @@ pub fn table_of(segments: [Segment], length: Km) -> MetreTable {
 
   spare = nearest_metre(segments.sum(remainder))
   cutoff = find_cutoff(segments, spare)
-  var spare_for_ties = spare - count_above(segments, cutoff)
+
+  // Those above the cutoff get their metres first. Counting down from `spare` instead would leave a
+  // guard that rests on claims, which each user would then have to prove.
+  var given = count_above(segments, cutoff)
   var rows = List<MetreRow>()
-  spec ties = spare_for_ties
+  spec above = given
   proof remainders_add_up(segments, cutoff)
   proof remainders_add_up(segments, 499)
   proof remainders_add_up(segments, 0)
   for index, segment in segments {
     invariant are_rows_of(rows, segments[..index])
-    invariant spare_for_ties
-      == max(0, ties - segments[..index].count(each => remainder(each) == cutoff))
+    invariant given
+      == min(spare, above + segments[..index].count(each => remainder(each) == cutoff))
     invariant rows.sum(row => row.metres)
       == segments[..index].sum(each => each.length().units / 1000)
         + segments[..index].count(each => remainder(each) > cutoff)
-        + ties
-        - spare_for_ties
+        + (given - above)
     invariant if spare == count_above(segments, 499) {
       every at, row in rows { row.metres == nearest(segments[at]) }
     }
@@ -63,9 +65,9 @@ pub fn table_of(segments: [Segment], length: Km) -> MetreTable {
     var metres = segment.length().units / 1000
     if remainder(segment) > cutoff {
       metres += 1
-    } else if remainder(segment) == cutoff and spare_for_ties > 0 {
+    } else if remainder(segment) == cutoff and given < spare {
       metres += 1
-      spare_for_ties -= 1
+      given += 1
     }
 
     rows.push(MetreRow { name: segment.zone.name, metres })

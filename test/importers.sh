@@ -6,6 +6,13 @@ package=$PWD
 scratch=$(mktemp -d)
 trap 'rm -rf "$scratch"' EXIT
 
+# Such a guard adds a minute or more to a user's first `stet add` and release.
+stet check > "$scratch/check" 2>&1
+if grep -E 'guards? that needs? claims' "$scratch/check"; then
+  echo "a guard rests on the package's claims, and 'stet check -v' says which" >&2
+  exit 1
+fi
+
 stet new "$scratch/user" tool empty > /dev/null
 cd "$scratch/user"
 stet add "$package" radio/rainzones > /dev/null
