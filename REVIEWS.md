@@ -24,3 +24,22 @@ NOTES.md names each of these, so I don't count them as bugs. The last three are 
 2. **Many slivers can hide all of the rain.** Take (0, 0) to (10, 0), with 95 mm/h from 0.25 to 0.75 of each kilometre and none elsewhere. A tolerance of 10 m gives 48.8 dB, and one of 1 km gives 0 dB. With wet and dry cells of 100 m in turn, the true total is the same, and 1 km gives 84.9 dB, from one wet segment of 8.7 km. Should README.md tell users of a gridded map to keep the tolerance within a cell's width?
 3. **A path along a slanting boundary depends on its direction.** Take (0, 0) to (9, 3) with a tolerance of 10 m, 95 mm/h where north < east / 3 and 10 elsewhere. It gives 10.8 dB in 231 segments, and the other way 20.4 dB in 251.
 4. **So does a smooth rain rate, by more than "a little" if the tolerance is coarse.** Take (0, 0) to (10, 0), with 10 + 9 × east mm/h and a tolerance of 1 km. The total is 49.9 dB one way and 59.3 dB the other, where the truth is 54.6. The reference fade at 18 GHz is 28.3 or 32.6 dB. At 10 m the two directions are within 0.2%.
+
+## 2027-01-07, at 534231e
+No new bug, and three more things for the owner to decide. The bug above is still there.
+
+### What I tried
+I looked where the first review didn't. All but the last line ran in programs that import the package.
+- 8,000 hops over maps in two dimensions, compared with exact geometry: cells of irregular shape, and square grids, with corners on the grid's lines and crossings, and paths that go out and back. None of the 134,313 stretches as long as the tolerance was missed, and each boundary between two of them was within 1.5 mm.
+- 990 hops of 60 km, at ten frequencies from 4 to 80 GHz, each with its own coefficients. Every reference fade agreed with a separate model.
+- 120,000 fades turned back into outages, at frequencies that aren't whole, and just either side of 10 GHz, both natively and as JavaScript. Only the bug above showed, and never for a percentage over 0.0010000000000000026.
+- Six ways to change or forge a hop from outside, and a lookup that changes a variable. None compiles.
+- A lookup that calls `analyze` itself, one that fails with a `Problem`, a no-data rain rate of -9999 with a line break in its name, a tolerance of 9 × 10^12 km, and 200 hops analyzed in concurrent tasks.
+- A smooth rain rate over 60 km. A tolerance of 1 m takes 0.04 s, and one of 1 cm takes 1.6 s, for 6.7 million segments. With an outage too, that needs 1.1 GB.
+- The package's own tests as JavaScript, as Wasm and optimized, and its release. All pass.
+
+### For the owner to decide
+Each follows from a rule in NOTES.md or a formula in README.md, so I don't count them as bugs. None gives a warning.
+1. **Adding down the column of metres can put a boundary tens of metres out.** Take (0, 0) to (40, 4) with a tolerance of 10 m, on a grid of 100 m cells that each have their own name. The 400 segments are all 100.498 or 100.499 m. The earlier rows win the ties, so 200 of the first 264 are 101 m, and the last 136 are all 100 m. Those 264 add up to 26,600 m, but their last segment ends at 26,531.7 m. On 1 km cells, (0, 0) to (50, 1.5) is 11 m out after 23 rows. Random hops were typically 1 to 2 m out. Each row and the foot are as promised. This bears on the open question in NOTES.md: should the extra metres be spread along the path, or README.md say to take positions from `segment.start` and `.end`?
+2. **On a long hop in light rain, less rain can give a larger fade.** Take (0, 0) to (60, 0) at 11 GHz, with k = 0.01772 and alpha = 1.214. At 2 mm/h throughout, the reference fade is 2.41 dB. With the last 20 km dry it's 3.23 dB, and the fade at 0.001% goes from 4.86 to 6.51 dB. The factor r falls faster than the length grows there, and a single zone has no shorter group. Rule 8 still holds. In those 990 hops the rise was never over 0.85 dB, or 0.11 dB at 22 mm/h and more.
+3. **A map that interpolates can split even rain into many rows.** Take (0, 0) to (13, 0) with a tolerance of 10 m, one name, and a rain rate of 42 × (1 − t) + 42 × t, where t is east / 13. Rounding makes that 79 segments, and the table begins 150, 0, 20, 3, 57, 0. The total and the fade are right. Should README.md tell users to round an interpolated rain rate?
