@@ -10,6 +10,11 @@ test "below 10 GHz it's scaled by a fixed C0" {
   expect hop_at_7_ghz(60).fade_exceeded(7, 0.001).to_fixed(3) == "14.680"
 }
 
+test "a hop of two zones is scaled to each end of the range" {
+  expect [0.001, 1.0].map(percent => mixed_hop().fade_exceeded(14, percent).to_fixed(4))
+    == ["50.9073", "2.7721"]
+}
+
 test "a hop with no attenuation has no fade at any percentage" {
   expect hop_without_loss().fade_exceeded(18, each(0.001, 0.03, 1.0)) == 0
 }
@@ -50,13 +55,48 @@ test outage_at_18_ghz {
 }
 
 test "the fade at each end of the range has a figure, and the next float beyond it has none" {
-  (hop, frequency) = (mixed_hop(), each(1.0, 9.999, 10.0, 18.0, 100.0))
+  (hop, frequency) = (mixed_hop(), each(1.0, 9.999, 10.0, 14.0, 18.0, 100.0))
   (deepest, shallowest) = (hop.fade_exceeded(frequency, 0.001), hop.fade_exceeded(frequency, 1))
   expect hop.outage(frequency, deepest) is :about(downtime)
     and 0.001 <= downtime.percent < 0.001 + 1e-12
   expect hop.outage(frequency, shallowest) == :about(Downtime { percent: 1, minutes: 5259.6 })
   expect hop.outage(frequency, deepest.nextafter(F64.infinity())) == :under
   expect hop.outage(frequency, shallowest.nextafter(0)) == :over
+}
+
+test "the last fade of a plot with six steps a decade has a figure" {
+  var percent = 1.0
+  for _ in 0..18 { percent /= 10.0.pow(1.0 / 6.0) }
+  expect percent == 0.0010000000000000009
+
+  hop = mixed_hop()
+  found = hop.fade_exceeded(14, percent)
+  expect found.to_fixed(4) == "50.9073"
+  expect hop.outage(14, found) is :about(downtime)
+    and downtime.percent.is_near(0.001, 1e-12)
+    and downtime.minutes.to_fixed(2) == "5.26"
+  expect found <= hop.fade_exceeded(14, 0.001)
+}
+
+test "so does the fade three floats above 0.001, at 13 and 38 GHz" {
+  (hop, (frequency, expected)) = (mixed_hop(), each((13.0, "52.5469"), (38.0, "34.8683")))
+  found = hop.fade_exceeded(frequency, 0.0010000000000000007)
+  expect found.to_fixed(4) == expected
+  expect hop.outage(frequency, found) is :about(downtime) and downtime.percent.is_near(0.001, 1e-12)
+}
+
+test "the 60 floats at each end of the range come back from their fades" {
+  hop = mixed_hop()
+  for frequency in List.filled_by(100, index => F64(index + 1)) + [10.7] {
+    for (end, other_end) in [(0.001, 1.0), (1.0, 0.001)] {
+      var percent = end
+      for _ in 0..60 {
+        expect hop.outage(frequency, hop.fade_exceeded(frequency, percent)) is :about(downtime)
+          and downtime.percent.is_near(percent, percent * 1e-9)
+        percent = percent.nextafter(other_end)
+      }
+    }
+  }
 }
 
 test "a hop with no attenuation is under the range, even with no margin" {
