@@ -147,3 +147,26 @@ proof fn starts_at_boundary<E>(
     prove is_recent(segment, boundary - 1, points, tolerance, lookup)
   }
 }
+
+// No fade is above the one at 0.001%, or below the one at 1%.
+pub proof fn fades_lie_between_the_ends(hop: Hop, frequency: F64, percent: F64) {
+  claim if hop.fade_exceeded(frequency, percent) returns fade
+      and hop.fade_exceeded(frequency, 0.001) returns deepest {
+    fade <= deepest
+  }
+
+  claim if hop.fade_exceeded(frequency, percent) returns fade
+      and hop.fade_exceeded(frequency, 1) returns shallowest {
+    fade >= shallowest
+  }
+}
+
+// The outage for a fade that the hop gave is a figure, unless the reference fade is 0. That a
+// fade is never negative is only tested, since the prover doesn't know the sign of a `pow`.
+pub proof fn every_fade_has_a_figure(hop: Hop, frequency: F64, percent: F64) {
+  claim if hop.fade_exceeded(frequency, percent) returns fade
+      and fade >= 0
+      and hop.reference_fade(frequency).attenuation > 0 {
+    hop.outage(frequency, fade) is :about(_)
+  }
+}

@@ -141,6 +141,28 @@ test "that holds for the largest and smallest fades too" (frequency: Gigahertz, 
   }
 }
 
+// Frequencies from 1 to 100 GHz, which needn't be whole.
+type Megahertz = Int where 1000 <= it <= 100_000
+
+// Percentages that close in on each end of the range, from half of it away down to the next float.
+fn percents_near_the_ends() -> List<F64> {
+  List.filled_by(53, index => 0.5.powi(index + 1)).flat_map(gap => [0.001 * (1 + gap), 1 - gap])
+}
+
+test "a fade near an end of the range is within the ends' fades, and gives its percentage again" (
+  stretches: Stretches,
+  frequency: Megahertz,
+) {
+  (hop, f) = (hop_of(stretches), F64(frequency) / 1000)
+  for p in percents_near_the_ends() {
+    fade = hop.fade_exceeded(f, p)
+    expect hop.fade_exceeded(f, 1) <= fade <= hop.fade_exceeded(f, 0.001)
+    if model_reference(stretches, f).attenuation > 0 {
+      expect hop.outage(f, fade) is :about(downtime) and downtime.percent.is_near(p, p * 1e-9)
+    }
+  }
+}
+
 // A zone whose figures may be of any size.
 type Exponent = Int where -1074 <= it <= 1023
 data WildStretch { length: Decametres, rain_rate: Exponent, k: Exponent, alpha: Quarter }
