@@ -10,11 +10,12 @@
 4. The total attenuation is the sum of each segment's length times its specific attenuation.
 5. A path of zero length has zero attenuation, and my lookup is never asked about it.
 6. Bad points or bad climate data give me a failure, and never a negative, infinite or NaN attenuation.
-7. The outage for the fade at a percentage is that percentage again, to one part in a billion, at 0.001 and 1 too. The exceptions are a reference fade of 0, whose outage is always "under", and one under 10^-308 dB.
+7. The outage for the fade at any percentage from 0.001 to 1 is that percentage again, to one part in a billion. The exceptions are a reference fade of 0, whose outage is always "under", and one under 10^-308 dB.
 8. Beyond rounding, the reference fade doesn't depend on the segments' order or names, and never falls when I add a stretch with less specific attenuation than all the rest.
 9. I never get a negative, infinite or NaN fade or outage.
 10. The rows in whole metres are the hop's segments, one each, in order along the path.
 11. No length in that table is negative, or a metre or more from the exact one.
+12. No fade at a percentage from 0.001 to 1 is above the fade at 0.001%, or below the fade at 1%.
 
 ## Other rules
 - A hop gives its attenuation both in dB and in dB/km.
@@ -32,7 +33,7 @@
 - A zone with a rain rate of 0 has no attenuation, even if its alpha is 0. It's still refused if a coefficient is negative or isn't finite.
 - The reference fade is the largest fade of any group, where a group is all the segments with at least some specific attenuation above zero. A tie goes to the longer group. A hop with no attenuation has 0 dB, length 0 and factor 1.
 - The fade at 0.01% comes from the same formula as the others, so it's slightly less than the reference fade.
-- A margin above the fade at 0.001% is "under 0.001%", and one below the fade at 1% is "over 1%". A margin that equals either gets a figure.
+- A margin above the fade at 0.001% is "under 0.001%", and one below the fade at 1% is "over 1%", by however little. A margin that equals either gets a figure.
 - The three questions fail for a frequency outside 1 to 100 GHz, a hop over 60 km, a percentage outside 0.001 to 1, a negative margin, or a number that isn't finite, even on a dry or empty hop. If several are wrong, the percentage or margin is reported first, then the frequency, then the length.
 - If the reference fade overflows, all three questions fail. If only the fade at some percentages does, just those fades fail, and the outage is still given.
 - A reference fade above 0 but under 10^-308 dB is answered as well as floats allow.

@@ -33,7 +33,7 @@ pub Outage is Shown {
 // Returns the fade in dB that's exceeded for this percentage of the year.
 pub fn fade_exceeded(segments: [Segment], frequency: F64, percent: F64) -> F64 fails FadeProblem {
   if not (rarest <= percent <= commonest) { fail :bad_percent(percent) }
-  attenuation = scale(fade.reference(segments, frequency).attenuation, frequency, percent)
+  attenuation = fade_at(fade.reference(segments, frequency).attenuation, frequency, percent)
   if not attenuation.is_finite() { fail :fade_overflow }
   attenuation
 }
@@ -44,8 +44,8 @@ pub fn for_margin(segments: [Segment], frequency: F64, margin: F64) -> Outage fa
   reference = fade.reference(segments, frequency).attenuation
 
   // If the rarest fade overflows, it's still above every margin, so that's no reason to fail.
-  if reference == 0 or margin > scale(reference, frequency, rarest) { return :under }
-  if margin < scale(reference, frequency, commonest) { return :over }
+  if reference == 0 or margin > fade_at(reference, frequency, rarest) { return :under }
+  if margin < fade_at(reference, frequency, commonest) { return :over }
   percent = find_percent(reference, frequency, margin)
   :about(Downtime { percent, minutes: percent / 100 * minutes_in_year })
 }
@@ -66,6 +66,13 @@ fn find_percent(reference: F64, frequency: F64, margin: F64) -> F64 {
   }
 
   low
+}
+
+// Returns the fade for a percentage in the range. The formula falls all the way through the range,
+// but rounding can carry it a float or two past an end's fade, where a margin has no outage figure.
+fn fade_at(reference: F64, frequency: F64, percent: F64) -> F64 {
+  scale(reference, frequency, percent)
+    .clamp(scale(reference, frequency, commonest), scale(reference, frequency, rarest))
 }
 
 // Scales a reference fade to a percentage of the year. It's infinite if it overflows.
