@@ -22,14 +22,14 @@
 - The total has no path reduction factor. It's what the hop loses if every zone has its rain rate at once.
 - A zone that the path is in for less than the stated distance may be missed, and its length then counts toward the zone before it. Many such slivers can add up to more than that distance. Bad data in a sliver is refused if the lookup is asked about it, and otherwise goes unseen.
 - A sliver may be missed even if the lookup named it while a boundary was narrowed down, since each step is split at most once.
-- Rounding decides the zones of a path that runs along a slanting boundary. The hop may get hundreds of short segments in both zones, and a total anywhere between theirs. Each point is still counted once.
+- A path that runs along a slanting boundary may get hundreds of short segments in both zones, and a total anywhere between theirs. Each point is still counted once.
 - The path's far end is in no segment.
 - A corner's distance is the sum of the legs before it, rounded once to the millimetre, with a tie going to the even one. A leg that adds no millimetre is skipped.
 - A path with no points, with one point, or no longer than half a millimetre has zero length.
 - Two answers of the lookup are one zone only if the name, the rain rate and both coefficients are equal.
 - A corner doesn't split a segment. Only a change of zone does.
 - A path that only touches a zone at its start or at a corner gets a segment of one millimetre there.
-- A rain rate that varies smoothly gets one segment for each step, at the rate where that segment starts. So the total depends a little on which end the path starts from, and less so with a shorter stated distance.
+- A rain rate that varies smoothly gets one segment for each step, at the rate where that segment starts. So the total depends on which end the path starts from, and by a lot if the stated distance is coarse.
 - A zone with a rain rate of 0 has no attenuation, even if its alpha is 0. It's still refused if a coefficient is negative or isn't finite.
 - The reference fade is the largest fade of any group, where a group is all the segments with at least some specific attenuation above zero. A tie goes to the longer group. A hop with no attenuation has 0 dB, length 0 and factor 1.
 - The fade at 0.01% comes from the same formula as the others, so it's slightly less than the reference fade.
