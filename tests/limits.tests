@@ -54,3 +54,30 @@ test "even rain that's interpolated has many rows, and one if it's rounded" {
   expect rounded.in_whole_metres().rows.map(row => row.metres) == [13000]
   expect [raw, rounded].all(hop => hop.total_attenuation.to_fixed(4) == "52.4669")
 }
+
+fn grid_cell(point: Point) -> Zone {
+  Zone { ..rain(42), name: "{(point.east * 10).floor()}, {(point.north * 10).floor()}" }
+}
+
+test "the whole column of metres adds up to the foot, but a part of it doesn't give a position" {
+  hop = rainzones.analyze([at(0, 0), at(40, 4)], 0.01, grid_cell)
+  listing = hop.in_whole_metres()
+  expect listing.rows.size == 400
+  expect listing.rows.sum(row => row.metres) == 40200 and listing.metres == 40200
+  expect listing.rows[..264].sum(row => row.metres) == 26600
+  expect F64(hop.segments[263].end).to_fixed(4) == "26.5317"
+}
+
+fn fade_in_drizzle(wet_until: F64) -> Text {
+  hop = rainzones.analyze([at(0, 0), at(60, 0)], 0.01, point => {
+    rain_rate = if point.east < wet_until { 2.0 } else { 0.0 }
+    Zone { name: "drizzle", rain_rate, k: 0.01772, alpha: 1.214 }
+  })
+
+  hop.reference_fade(11).attenuation.to_fixed(4)
+}
+
+test "on a long hop in light rain, less rain can give a larger fade" {
+  expect fade_in_drizzle(60) == "2.4095"
+  expect fade_in_drizzle(40) == "3.2324"
+}
