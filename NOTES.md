@@ -1,10 +1,10 @@
 # Notes
 
 ## Open questions about the spec
-- **Should the rows in whole metres add up to the foot of the table, even if one then isn't at its nearest metre?** The ticket rounds every length to the nearest metre, but two segments of 1000.4 m would then be 1000 and 1000 over a foot of 2001, against rule 1 and SPEC.md. Taken as: rule 1 wins, on just those hops, so these rows are 1001 and 1000. The alternative is to exempt the table from rule 1, and let its column not add up.
+None.
 
 ## Rules that always hold
-1. The segments' lengths add up to the path's length, exactly. So do the rows in whole metres, to the foot of their table.
+1. The segments' lengths add up to the path's length, exactly. So do the rows in whole metres, to the foot of their table, even if one then isn't at its nearest metre.
 2. Every point before the path's far end is in exactly one segment. A boundary point is in the segment that starts there.
 3. If my stated distance is 2 mm or more, no zone that the path stays in for that distance is missed. Its two ends are found to within that distance, except where the path leaves it for less than that and comes back.
 4. The total attenuation is the sum of each segment's length times its specific attenuation.
