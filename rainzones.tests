@@ -36,6 +36,12 @@ test "a storm as wide as the tolerance is found, though floats can't hold its ed
   expect hop.total_attenuation.is_near(2.5, 26e-6)
 }
 
+test "a tolerance has to be above zero, and may be one millimetre" {
+  distance: Km = each(0, -0.01)
+  expect Tolerance.of(distance) is none
+  expect Tolerance.of(Km.units(1)) == 0.000001
+}
+
 port Climate {
   zone_at(point: Point) readonly -> Zone
 }
@@ -59,6 +65,19 @@ test "the lookup is asked once a step, and a few more times for a boundary"
 
   // That's the first two millimetres, 11 steps of just under 1 km, and 20 halvings of one.
   expect Climate.zone_at.calls.size <= 2 + 11 + 20
+}
+
+test "a 10 km hop asks the lookup at most 1,017 times, and its questions don't ask it again"
+    with Climate = Coast {} {
+  hop = analyze([at(0, 0), at(10, 0)], 0.01, Climate.zone_at)
+  asked = Climate.zone_at.calls.size
+  expect asked <= 1017
+
+  expect hop.reference_fade(18) succeeds
+  expect hop.fade_exceeded(18, 0.1) succeeds
+  expect hop.outage(18, 15) is :about(_)
+  expect hop.in_whole_metres().rows.size == 2
+  expect Climate.zone_at.calls.size == asked
 }
 
 // The zone between 4 km east and the far shore has bad data.
