@@ -1,7 +1,8 @@
 // This file is only here for its proofs, and the package's users can't import it.
 import ./path { are_finite, goes_nowhere, millimetres_along }
 import ./rainzones { Hop, Km, Point, Problem, Segment, Tolerance, Zone }
-import ./segments {
+import ./segments
+import ./walk {
   an_answer_was_bad, answers_were_sound, are_faithful, is_faithful, is_in, is_recent, reach_of,
 }
 
@@ -41,7 +42,7 @@ pub fn refuses_only_bad_input(points: [Point], tolerance: Tolerance) -> Hop uses
 // The claims above only see the calls that go through `ask`, so there mustn't be any others. And
 // the lookup's own failure is the one that the caller gets.
 pub fn hides_no_answer(points: [Point], tolerance: Tolerance) -> Hop uses Climate {
-  claim Climate.zone_at.calls.size == segments.ask.calls.size
+  claim Climate.zone_at.calls.size == walk.ask.calls.size
   claim (fails NoData) == (Climate.zone_at failed _)
 
   rainzones.analyze(points, tolerance, Climate.zone_at)
@@ -71,8 +72,7 @@ fn finds_the_zones<E>(
   claim if succeeds { are_faithful(result.segments, points, tolerance, lookup) }
 
   // Only an absurd total is refused as too large.
-  claim if path.legs_of(points) returns legs
-      and segments.split(legs, tolerance, lookup) returns found {
+  claim if path.legs_of(points) returns legs and walk.split(legs, tolerance, lookup) returns found {
     succeeds or segments.weighted_sum(found) > 1e50
   }
 

@@ -13,6 +13,7 @@ import ./outage
 import ./path
 import ./problem
 import ./segments
+import ./walk
 import ./zone
 
 // A place on a flat map, in kilometres east and north of any origin.
@@ -22,7 +23,7 @@ pub type Point = path.Point
 pub type Km = path.Km
 
 // The distance to within which changes of zone are found. It's a Km above zero.
-pub type Tolerance = segments.Tolerance
+pub type Tolerance = walk.Tolerance
 
 // A name, a rain rate in mm/h, and the coefficients k and alpha.
 pub type Zone = zone.Zone
@@ -75,7 +76,7 @@ pub fn analyze<E>(
   lookup: readonly fn(Point) -> Zone fails E,
 ) -> Hop fails Problem | E {
   legs = path.legs_of(points)
-  found = segments.split(legs, tolerance, lookup)
+  found = walk.split(legs, tolerance, lookup)
   length = legs.last()?.end else 0
   total_attenuation = segments.total_attenuation(found)
   average_attenuation = if length == 0 {
