@@ -1,7 +1,7 @@
 // This file is only here for its proofs, and the package's users can't import it.
 import ./path { are_finite, goes_nowhere, millimetres_along }
 import ./rainzones { Hop, Km, Point, Problem, Segment, Tolerance, Zone }
-import ./segments
+import ./total
 import ./walk {
   an_answer_was_bad, answers_were_sound, are_faithful, is_faithful, is_in, is_recent, reach_of,
 }
@@ -73,7 +73,7 @@ fn finds_the_zones<E>(
 
   // Only an absurd total is refused as too large.
   claim if path.legs_of(points) returns legs and walk.split(legs, tolerance, lookup) returns found {
-    succeeds or segments.weighted_sum(found) > 1e50
+    succeeds or total.weighted_sum(found) > 1e50
   }
 
   // No zone is missed: by the time that the path has been in one for the tolerance, so is the hop.

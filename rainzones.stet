@@ -13,6 +13,7 @@ import ./outage
 import ./path
 import ./problem
 import ./segments
+import ./total
 import ./walk
 import ./zone
 
@@ -60,7 +61,7 @@ pub type Hop {
   claim segments.covers(@segments, @length)
   claim @segments.sum(segment => segment.length().units) == @length.units
   claim segments.follow_power_law(@segments)
-  claim @total_attenuation == segments.weighted_sum(@segments)
+  claim @total_attenuation == total.weighted_sum(@segments)
   claim @average_attenuation
     == if @length == 0 { 0.0 } else { @total_attenuation / (F64(@length.units) / 1e6) }
   claim if @length == 0 { @total_attenuation == 0 }
@@ -78,7 +79,7 @@ pub fn analyze<E>(
   legs = path.legs_of(points)
   found = walk.split(legs, tolerance, lookup)
   length = legs.last()?.end else 0
-  total_attenuation = segments.total_attenuation(found)
+  total_attenuation = total.attenuation_of(found)
   average_attenuation = if length == 0 {
     0.0
   } else {
