@@ -13,7 +13,7 @@ pub data ReferenceFade { attenuation: F64, length: Km, factor: F64 }
 
 // For each specific attenuation above zero, the segments that have at least that much are a group.
 // Returns the largest fade of any group, and the longer group in a tie.
-pub fn reference(segments: [Segment], frequency: F64) -> ReferenceFade fails FadeProblem {
+pub fn reference_fade(segments: [Segment], frequency: F64) -> ReferenceFade fails FadeProblem {
   spec millimetres = segments.sum(segment => segment.length().units)
   spec is_allowed = 1 <= frequency <= 100 and millimetres <= 60_000_000
 

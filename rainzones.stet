@@ -141,7 +141,7 @@ pub fn Hop.reference_fade(self, frequency: F64) -> ReferenceFade fails FadeProbl
     succeeds and result == ReferenceFade { attenuation: 0, length: 0, factor: 1 }
   }
 
-  fade.reference(@segments, frequency)
+  fade.reference_fade(@segments, frequency)
 }
 
 // Returns the fade in dB that's exceeded for a percentage of the year, from 0.001 to 1. The
