@@ -5,6 +5,11 @@ import ./segments { Segment }
 
 part proofs/metres
 
+// The code counts lengths in millimetres. The specs and lemmas spell these two figures out, so that
+// a slip here can't change them too.
+const metre = 1000
+const half_metre = 500
+
 // A segment's zone name, and its length.
 pub data MetreRow { name: Text, metres: Int }
 
@@ -22,7 +27,7 @@ spec fn is_row_of(row: MetreRow, segment: Segment) -> Bool {
 }
 
 // The segment's length to the nearest metre, with half a metre going up.
-pub spec fn nearest(segment: Segment) -> Int {
+pub spec fn spec_nearest_metre(segment: Segment) -> Int {
   (segment.end.units - segment.start.units + 500) / 1000
 }
 
@@ -35,54 +40,29 @@ pub fn table_of(segments: [Segment], length: Km) -> MetreTable {
   claim if length >= 0 { result.metres == (length.units + 500) / 1000 }
   claim are_rows_of(result.rows, segments)
   claim if is_whole_hop { result.rows.sum(row => row.metres) == result.metres }
-  claim if is_whole_hop and segments.sum(nearest) == result.metres {
-    every index, row in result.rows { row.metres == nearest(segments[index]) }
+  claim if is_whole_hop and segments.sum(spec_nearest_metre) == result.metres {
+    every index, row in result.rows { row.metres == spec_nearest_metre(segments[index]) }
   }
 
-  spare = nearest_metre(segments.sum(remainder))
+  spare = round_to_metres(segments.sum(remainder))
   cutoff = find_cutoff(segments, spare)
+  rows = hand_out(segments, spare, cutoff)
 
-  // Those above the cutoff get their metres first. Counting down from `spare` instead would leave a
-  // guard that rests on claims, which each user would then have to prove.
-  var given = count_above(segments, cutoff)
-  var rows = List<MetreRow>()
-  spec above = given
-  proof remainders_add_up(segments, cutoff)
-  proof remainders_add_up(segments, 499)
-  proof remainders_add_up(segments, 0)
-  for index, segment in segments {
-    invariant are_rows_of(rows, segments[..index])
-    invariant given
-      == min(spare, above + segments[..index].count(each => remainder(each) == cutoff))
-    invariant rows.sum(row => row.metres)
-      == segments[..index].sum(each => each.length().units / 1000)
-        + segments[..index].count(each => remainder(each) > cutoff)
-        + (given - above)
-    invariant if spare == count_above(segments, 499) {
-      every at, row in rows { row.metres == nearest(segments[at]) }
-    }
-
-    var metres = segment.length().units / 1000
-    if remainder(segment) > cutoff {
-      metres += 1
-    } else if remainder(segment) == cutoff and given < spare {
-      metres += 1
-      given += 1
-    }
-
-    rows.push(MetreRow { name: segment.zone.name, metres })
-  }
-
-  MetreTable { rows, metres: nearest_metre(length.units) }
+  // There's a lemma for each of the three claims about the rows, in the same order.
+  proof rows_are_under_a_metre_out(rows, segments, spare, cutoff)
+  proof rows_add_up(rows, segments, spare, cutoff)
+  proof rows_are_nearest_if_those_add_up(rows, segments, spare, cutoff)
+  MetreTable { rows, metres: round_to_metres(length.units) }
 }
 
 // Bisects for the least remainder that leaves a spare metre for every segment above it.
 fn find_cutoff(segments: [Segment], spare: Int) -> Int {
-  claim 0 <= result <= 999
+  claim 0 <= result < 1000
   claim if spare >= 0 { count_above(segments, result) <= spare }
   claim result == 0 or count_above(segments, result - 1) > spare
 
-  var low = 0, high = 999
+  // No remainder is a whole metre, so none is above `high`.
+  var low = 0, high = metre - 1
   while low < high {
     decreases high - low
 
@@ -93,14 +73,43 @@ fn find_cutoff(segments: [Segment], spare: Int) -> Int {
   high
 }
 
+// Returns the rows. Every segment whose remainder is above the cutoff gets a spare metre, and those
+// right at the cutoff get what's left, in order.
+fn hand_out(segments: [Segment], spare: Int, cutoff: Int) -> List<MetreRow> {
+  spec above = count_above(segments, cutoff)
+
+  claim follow_cutoff(result, segments, cutoff, spare - above)
+
+  // Counting down from `spare` instead would leave a guard that rests on claims, which each user
+  // would then have to prove.
+  var given = count_above(segments, cutoff)
+  var rows = List<MetreRow>()
+  for index, segment in segments {
+    invariant follow_cutoff(rows, segments[..index], cutoff, spare - above)
+    invariant given == max(above, min(spare, above + count_at(segments[..index], cutoff)))
+
+    var metres = segment.length().units / metre
+    if remainder(segment) > cutoff {
+      metres += 1
+    } else if remainder(segment) == cutoff and given < spare {
+      metres += 1
+      given += 1
+    }
+
+    rows.push(MetreRow { name: segment.zone.name, metres })
+  }
+
+  rows
+}
+
 fn count_above(segments: [Segment], cutoff: Int) -> Int {
   segments.count(segment => remainder(segment) > cutoff)
 }
 
 // Returns the millimetres that a segment has beyond its whole metres.
-fn remainder(segment: Segment) -> Int { segment.length().units % 1000 }
+fn remainder(segment: Segment) -> Int { segment.length().units % metre }
 
-// Half a metre goes up. Adding 500 before dividing could overflow.
-fn nearest_metre(millimetres: Int) -> Int {
-  millimetres / 1000 + if millimetres % 1000 >= 500 { 1 } else { 0 }
+// Half a metre goes up. Adding it before dividing could overflow.
+fn round_to_metres(millimetres: Int) -> Int {
+  millimetres / metre + if millimetres % metre >= half_metre { 1 } else { 0 }
 }

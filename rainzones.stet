@@ -118,8 +118,8 @@ pub fn Hop.in_whole_metres(self) -> MetreTable {
   claim result.metres == (@length.units + 500) / 1000
   claim metres.are_rows_of(result.rows, @segments)
   claim result.rows.sum(row => row.metres) == result.metres
-  claim if @segments.sum(metres.nearest) == result.metres {
-    every index, row in result.rows { row.metres == metres.nearest(@segments[index]) }
+  claim if @segments.sum(metres.spec_nearest_metre) == result.metres {
+    every index, row in result.rows { row.metres == metres.spec_nearest_metre(@segments[index]) }
   }
 
   metres.table_of(@segments, @length)
