@@ -1,4 +1,13 @@
-// This file is only here for its proofs, and the package's users can't import it.
+// Proves the rules that don't fit on a Hop or on one of its methods. Users can't import this file.
+//
+// A rule about every Hop, or about what one method returns, is a claim on that type or method in
+// rainzones.stet. The other modules' claims are steps toward those and these. A rule belongs here
+// if it's about several questions together, or about how `analyze` treats its input. `analyze` is
+// generic, so those are proved on a call of it with a stand-in for the user's lookup.
+//
+// There are three sections: fades, any lookup, and lookups that are plain functions. Each function
+// that has claims is named for its rule.
+
 import ./path { are_finite, goes_nowhere, millimetres_along }
 import ./rainzones { Hop, Km, Point, Problem, Segment, Tolerance, Zone }
 import ./total
@@ -6,6 +15,36 @@ import ./walk {
   an_answer_was_bad, answers_were_sound, are_faithful, is_faithful, is_in, is_recent, reach_of,
 }
 
+part proofs/proved
+
+// Fades: how the answers to several questions about one hop agree.
+
+// No fade is above the one at 0.001%, or below the one at 1%.
+pub proof fn fades_lie_between_the_ends(hop: Hop, frequency: F64, percent: F64) {
+  claim if hop.fade_exceeded(frequency, percent) returns fade
+      and hop.fade_exceeded(frequency, 0.001) returns deepest {
+    fade <= deepest
+  }
+
+  claim if hop.fade_exceeded(frequency, percent) returns fade
+      and hop.fade_exceeded(frequency, 1) returns shallowest {
+    fade >= shallowest
+  }
+}
+
+// The outage for a fade that the hop gave is a figure, unless the reference fade is 0. That a
+// fade is never negative is only tested, since the prover doesn't know the sign of a `pow`.
+pub proof fn every_fade_has_a_figure(hop: Hop, frequency: F64, percent: F64) {
+  claim if hop.fade_exceeded(frequency, percent) returns fade
+      and fade >= 0
+      and hop.reference_fade(frequency).attenuation > 0 {
+    hop.outage(frequency, fade) is :about(_)
+  }
+}
+
+// Any lookup: what `analyze` measures, asks and refuses.
+
+// How either stand-in fails.
 pub data NoData {}
 
 // A proof knows nothing about a port's answers, so this stands for any lookup, even one that
@@ -14,7 +53,7 @@ pub port Climate {
   zone_at(point: Point) readonly -> Zone fails NoData
 }
 
-pub fn analyze_any_climate(points: [Point], tolerance: Tolerance) -> Hop uses Climate {
+pub fn ends_and_measures_the_path(points: [Point], tolerance: Tolerance) -> Hop uses Climate {
   claim terminates
   claim if succeeds { result.length.units == millimetres_along(points) }
 
@@ -48,6 +87,8 @@ pub fn hides_no_answer(points: [Point], tolerance: Tolerance) -> Hop uses Climat
   rainzones.analyze(points, tolerance, Climate.zone_at)
 }
 
+// Lookups that are plain functions: which zones are found, and where.
+
 // A claim can't ask a port what it would have answered, so this stands for any lookup that's a
 // plain function. A path has only so many millimetres, and a chart can list each one's answer.
 pub data Chart { zones: Map<(u64, u64), Zone> }
@@ -56,11 +97,12 @@ fn Chart.zone_at(self, point: Point) -> Zone fails NoData {
   @zones.get((point.east.bits(), point.north.bits())) else fail NoData {}
 }
 
-pub fn analyze_any_chart(points: [Point], tolerance: Tolerance, chart: Chart) -> Hop {
-  finds_the_zones(points, tolerance, point => chart.zone_at(point))
+pub fn finds_the_zones(points: [Point], tolerance: Tolerance, chart: Chart) -> Hop {
+  finds_the_zones_of(points, tolerance, point => chart.zone_at(point))
 }
 
-fn finds_the_zones<E>(
+// The claims are here so that they can name the lookup. They're proved for the chart above.
+fn finds_the_zones_of<E>(
   points: [Point],
   tolerance: Tolerance,
   lookup: readonly fn(Point) -> Zone fails E,
@@ -124,49 +166,4 @@ spec fn stays_in<E>(
   lookup: readonly fn(Point) -> Zone fails E,
 ) -> Bool {
   every distance in from..to { is_in(zone, distance, points, lookup) }
-}
-
-// The segment can't start later, since the path is already in its zone then. Nor can it start
-// earlier, since it would then hold a whole reach of the zone that was left.
-proof fn starts_at_boundary<E>(
-  segment: Segment,
-  boundary: Int,
-  left: Zone,
-  entered: Zone,
-  points: [Point],
-  tolerance: Tolerance,
-  lookup: readonly fn(Point) -> Zone fails E,
-) {
-  require is_faithful(segment, points, tolerance, lookup), boundary >= 0, left != entered
-  require stays_in(left, boundary - reach_of(tolerance), boundary, points, lookup)
-  require stays_in(entered, boundary, boundary + reach_of(tolerance), points, lookup)
-  require segment.start.units < boundary + reach_of(tolerance) <= segment.end.units
-  claim segment.start.units == boundary and segment.zone == entered
-
-  if segment.start.units < boundary {
-    prove is_recent(segment, boundary - 1, points, tolerance, lookup)
-  }
-}
-
-// No fade is above the one at 0.001%, or below the one at 1%.
-pub proof fn fades_lie_between_the_ends(hop: Hop, frequency: F64, percent: F64) {
-  claim if hop.fade_exceeded(frequency, percent) returns fade
-      and hop.fade_exceeded(frequency, 0.001) returns deepest {
-    fade <= deepest
-  }
-
-  claim if hop.fade_exceeded(frequency, percent) returns fade
-      and hop.fade_exceeded(frequency, 1) returns shallowest {
-    fade >= shallowest
-  }
-}
-
-// The outage for a fade that the hop gave is a figure, unless the reference fade is 0. That a
-// fade is never negative is only tested, since the prover doesn't know the sign of a `pow`.
-pub proof fn every_fade_has_a_figure(hop: Hop, frequency: F64, percent: F64) {
-  claim if hop.fade_exceeded(frequency, percent) returns fade
-      and fade >= 0
-      and hop.reference_fade(frequency).attenuation > 0 {
-    hop.outage(frequency, fade) is :about(_)
-  }
 }
