@@ -69,9 +69,9 @@ type Group {
   weighted_rain: F64 = 0,  // W × A / peak
 } where 0 <= length <= longest_hop
 
-// Every segment is added in the end, so this is where a hop turns out to be too long. If the hop's
-// own length were tested instead, the sum's guard would rest on the hop's claims, and each user's
-// release would have to prove those.
+// Every segment is added in the end, so this is where a hop turns out to be too long. Testing here,
+// and not the hop's own length, keeps the sum plainly in range. See the comment on `must not panic`
+// in rainzones.stet.
 fn Group.add(edit self, segment: Segment) fails FadeProblem {
   length = segment.length()
   if length > longest_hop - @length { fail :hop_too_long }

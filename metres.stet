@@ -80,8 +80,8 @@ fn hand_out(segments: [Segment], spare: Int, cutoff: Int) -> List<MetreRow> {
 
   claim follow_cutoff(result, segments, cutoff, spare - above)
 
-  // Counting down from `spare` instead would leave a guard that rests on claims, which each user
-  // would then have to prove.
+  // Counting up to `spare`, and not down from it, keeps the count plainly in range. See the comment
+  // on `must not panic` in rainzones.stet.
   var given = count_above(segments, cutoff)
   var rows = List<MetreRow>()
   for index, segment in segments {

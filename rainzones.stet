@@ -5,6 +5,16 @@
 
 pub module
 
+// A user's release mustn't have to prove this package's claims.
+//
+// Because of the line below, each user's release proves that no guard in the package fails, and it
+// checks the generic functions again for each of their lookups. That takes seconds, so long as
+// every guard follows from the types, the `require` lines, the code before it and short claims. If
+// a guard needs a long claim, or a function has a `proved require`, the release has to prove the
+// claims behind it too. That takes minutes, and can fail in a way that the user can't mend.
+//
+// So the code keeps each sum plainly in range where it's made, even if a claim says that it is, and
+// a claim states its own conditions with `if`. test/importers.sh fails if either is forgotten.
 must not panic
 
 import ./fade

@@ -1,7 +1,7 @@
 // Splits a path into segments where it crosses from one rain zone to another.
 //
-// A user's release checks the generic functions here again for each of their lookups. So no guard
-// may rest on a long claim, and a claim states its own conditions in place of a `proved require`.
+// The claims here state their own conditions in place of a `proved require`. See the comment on
+// `must not panic` in rainzones.stet.
 
 import ./path { Km, Leg, Point, are_joined, lie_on, lies_on, millimetre, place_at }
 import ./problem { Problem }

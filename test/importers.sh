@@ -6,7 +6,7 @@ package=$PWD
 scratch=$(mktemp -d)
 trap 'rm -rf "$scratch"' EXIT
 
-# Such a guard adds a minute or more to a user's first `stet add` and release.
+# No guard may need the package's claims. The comment on `must not panic` in rainzones.stet says why.
 stet check > "$scratch/check" 2>&1
 if grep -E 'guards? that needs? claims' "$scratch/check"; then
   echo "a guard rests on the package's claims, and 'stet check -v' says which" >&2
@@ -77,8 +77,7 @@ STET
 stet release > "$scratch/report"
 test "$(out/main | tr "\n" " ")" = "10.0 10.0 10.0 10.0 5.000000 over 1% 1667 3333 "
 
-# That program claims nothing, so any claim in its report is one of the package's. Those are proved
-# again for each user's lookups, where they take minutes and can fail.
+# That program claims nothing, so any claim in its report is one of the package's.
 if grep -E '[0-9]+ claim' "$scratch/report"; then
   echo "a guard or a 'proved require' makes users' releases prove the package's claims" >&2
   exit 1
