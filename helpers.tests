@@ -1,4 +1,4 @@
-// Points and rain climates that several files of tests use.
+// Points, zones and hops that several files of tests use.
 
 import ./path { Km, Point }
 import ./rainzones { Hop }
@@ -6,20 +6,24 @@ import ./zone { Zone }
 
 pub fn at(east: F64, north: F64) -> Point { Point { east, north } }
 
-// A zone whose specific attenuation is a quarter of its rain rate.
-pub fn zone(name: Str, rain_rate: F64) -> Zone { Zone { name, rain_rate, k: 0.25, alpha: 1 } }
+// Its specific attenuation is just a quarter of its rain rate, so that totals come out exact.
+pub fn linear_zone(name: Str, rain_rate: F64) -> Zone {
+  Zone { name, rain_rate, k: 0.25, alpha: 1 }
+}
+
+// It has real coefficients, for figures that a planner would recognize.
+pub fn zone_at_18_ghz(rain_rate: F64, name: Str = "rain") -> Zone {
+  Zone { name, rain_rate, k: 0.07078, alpha: 1.0818 }
+}
+
+// It has just this specific attenuation in dB/km, however large or small, and a rain rate of 1.
+pub fn zone_losing(attenuation: F64) -> Zone {
+  Zone { name: "loss", rain_rate: 1, k: attenuation, alpha: 1 }
+}
 
 // The coast is at 4 km east, and belongs to the land.
 pub fn coast(point: Point) -> Zone {
-  if point.east < 4 { zone("sea", 8) } else { zone("land", 20) }
-}
-
-// A zone with the coefficients for 18 GHz.
-pub fn rain(rain_rate: F64) -> Zone { Zone { name: "rain", rain_rate, k: 0.07078, alpha: 1.0818 } }
-
-// A zone with this specific attenuation, and a rain rate of 1.
-pub fn losing(attenuation: F64) -> Zone {
-  Zone { name: "loss", rain_rate: 1, k: attenuation, alpha: 1 }
+  if point.east < 4 { linear_zone("sea", 8) } else { linear_zone("land", 20) }
 }
 
 // Analyzes a path that runs due east from the origin, through each zone for the length beside it.
@@ -36,20 +40,25 @@ pub fn due_east(stretches: [(Km, Zone)]) -> Hop {
   })
 }
 
-pub fn uniform_hop() -> Hop {
-  due_east(each([(13, rain(42))], [(4, Zone { ..rain(42), name: "coast" }), (9, rain(42))]))
-}
+pub fn mixed_hop() -> Hop { due_east([(5, zone_at_18_ghz(42)), (8, zone_at_18_ghz(28))]) }
 
 pub fn hop_at_7_ghz(length: Km) -> Hop {
-  due_east([(length, Zone { ..rain(42), k: 0.001915, alpha: 1.481 })])
+  due_east([(length, Zone { name: "rain", rain_rate: 42, k: 0.001915, alpha: 1.481 })])
 }
 
-pub fn hop_without_loss() -> Hop {
-  each(
-    rainzones.analyze([at(0, 0)], 0.01, _ => rain(42)),
-    due_east([(10, rain(0))]),
-    due_east([(10, Zone { ..rain(42), k: 0 })]),
-  )
+// The same 13 km of rain, as one zone and as two that differ only in name.
+pub fn uniform_hops() -> List<Hop> {
+  [
+    due_east([(13, zone_at_18_ghz(42))]),
+    due_east([(4, zone_at_18_ghz(42, "coast")), (9, zone_at_18_ghz(42))]),
+  ]
 }
 
-pub fn mixed_hop() -> Hop { due_east([(5, rain(42)), (8, rain(28))]) }
+// A hop with no length, one with no rain, and one whose k is 0.
+pub fn hops_without_loss() -> List<Hop> {
+  [
+    rainzones.analyze([at(0, 0)], 0.01, _ => zone_at_18_ghz(42)),
+    due_east([(10, zone_at_18_ghz(0))]),
+    due_east([(10, Zone { ..zone_at_18_ghz(42), k: 0 })]),
+  ]
+}

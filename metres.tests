@@ -1,13 +1,5 @@
-import ./helpers { at, due_east, rain }
-import ./path { Point }
+import ./helpers { at, coast, due_east, zone_at_18_ghz }
 import ./rainzones { Hop }
-import ./zone { Zone }
-
-fn named(name: Str, rain_rate: F64 = 28) -> Zone { Zone { ..rain(rain_rate), name } }
-
-fn coast_until(shore: F64, point: Point) -> Zone {
-  if point.east < shore { named("coast", 42) } else { named("inland") }
-}
 
 fn listed(hop: Hop) -> Text {
   listing = hop.in_whole_metres()
@@ -15,19 +7,22 @@ fn listed(hop: Hop) -> Text {
 }
 
 test "each segment gets a row, with its zone's name and its length" {
-  hop = rainzones.analyze([at(0, 0), at(8, 6), at(8, 9)], 0.01, point => coast_until(4, point))
-  expect listed(hop) == "coast 5000, inland 8000 = 13000"
+  hop = rainzones.analyze([at(0, 0), at(8, 6), at(8, 9)], 0.01, coast)
+  expect listed(hop) == "sea 5000, land 8000 = 13000"
 }
 
 test "the rows are rounded, and the hop isn't" {
-  hop = rainzones.analyze([at(0, 0), at(2.0001, 0)], 0.01, point => coast_until(1.2344, point))
+  hop = rainzones.analyze([at(0, 0), at(2.0001, 0)], 0.01, point => {
+    if point.east < 1.2344 { zone_at_18_ghz(42, "coast") } else { zone_at_18_ghz(28, "inland") }
+  })
+
   expect listed(hop) == "coast 1234, inland 766 = 2000"
   expect hop.segments.map(segment => segment.length()) == [1.2344, 0.7657]
   expect hop.total_attenuation.to_fixed(4) == "6.9749"
 }
 
 fn plain_to(east: F64, north: F64) -> Text {
-  listed(rainzones.analyze([at(0, 0), at(east, north)], 0.01, _ => named("plain")))
+  listed(rainzones.analyze([at(0, 0), at(east, north)], 0.01, _ => zone_at_18_ghz(28, "plain")))
 }
 
 test plain_to {
@@ -38,23 +33,31 @@ test plain_to {
 }
 
 test "a zone that's only touched keeps its row" {
-  hop = rainzones.analyze([at(4, 0), at(0, 0)], 0.01, point => coast_until(4, point))
-  expect listed(hop) == "inland 0, coast 4000 = 4000"
+  hop = rainzones.analyze([at(4, 0), at(0, 0)], 0.01, coast)
+  expect listed(hop) == "land 0, sea 4000 = 4000"
 }
 
 test "neighbours with the same name aren't merged" {
-  hop = due_east([(1, named("plain")), (2, named("plain", 42)), (0.5, named("plain"))])
+  hop = due_east([
+    (1, zone_at_18_ghz(28, "plain")),
+    (2, zone_at_18_ghz(42, "plain")),
+    (0.5, zone_at_18_ghz(28, "plain")),
+  ])
   expect listed(hop) == "plain 1000, plain 2000, plain 500 = 3500"
 }
 
 test "a hop of zero length has no rows" {
-  hop = rainzones.analyze(List.filled(each(0..3), at(7, -2)), 0.01, _ => named("plain"))
+  hop = rainzones.analyze(
+    List.filled(each(0..3), at(7, -2)),
+    0.01,
+    _ => zone_at_18_ghz(28, "plain"),
+  )
   expect hop.in_whole_metres() == MetreTable { rows: [], metres: 0 }
 }
 
 // The rows and the foot for a hop whose segments have these lengths.
 fn rounded(lengths: List<Km>) -> (List<Int>, Int) {
-  stretches = List.filled_by(lengths.size, index => (lengths[index], named("{index}")))
+  stretches = List.filled_by(lengths.size, index => (lengths[index], zone_at_18_ghz(28, "{index}")))
   listing = due_east(stretches).in_whole_metres()
   (listing.rows.map(row => row.metres), listing.metres)
 }
@@ -80,7 +83,8 @@ test "of rows with the same fraction, the earlier ones get the extra metres" {
 
 test "the longest length that a Km can hold is rounded without overflow" {
   longest = Km.units(Int.max_value())
-  segment = Segment { start: 0, end: longest, zone: named("plain"), specific_attenuation: 0 }
+  zone = zone_at_18_ghz(28, "plain")
+  segment = Segment { start: 0, end: longest, zone, specific_attenuation: 0 }
   metres = 9_223_372_036_854_776
   expect table_of([segment], longest)
     == MetreTable { rows: [MetreRow { name: "plain", metres }], metres }

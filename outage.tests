@@ -1,7 +1,7 @@
-import ./helpers { due_east, hop_at_7_ghz, hop_without_loss, losing, mixed_hop, uniform_hop }
+import ./helpers { due_east, hop_at_7_ghz, hops_without_loss, mixed_hop, uniform_hops, zone_losing }
 
 test "the reference fade is scaled to each percentage, even 0.01" {
-  hop = uniform_hop()
+  hop = each(uniform_hops())
   expect [0.001, 0.01, 0.1, 1.0].map(percent => hop.fade_exceeded(18, percent).to_fixed(3))
     == ["56.354", "29.066", "10.991", "3.047"]
 }
@@ -16,28 +16,28 @@ test "a hop of two zones is scaled to each end of the range" {
 }
 
 test "a hop with no attenuation has no fade at any percentage" {
-  expect hop_without_loss().fade_exceeded(18, each(0.001, 0.03, 1.0)) == 0
+  expect each(hops_without_loss()).fade_exceeded(18, each(0.001, 0.03, 1.0)) == 0
 }
 
 test "the percentage has to be from 0.001 to 1, even on a dry or empty hop" {
-  hop = each(mixed_hop(), hop_without_loss())
+  hop = each([mixed_hop()] + hops_without_loss())
   bad = each(0.0, 0.0009, 1.001, F64.nan(), F64.infinity())
   expect hop.fade_exceeded(18, bad) fails :bad_percent(given) and given.bits() == bad.bits()
 }
 
 test "a hop with no reference fade has no other answer either" {
-  hop = each(mixed_hop(), hop_without_loss())
+  hop = each([mixed_hop()] + hops_without_loss())
   frequency = each(0.5, 0.999, 100.001, F64.nan())
   expect hop.fade_exceeded(frequency, 0.01) fails :bad_frequency(_)
   expect hop.outage(frequency, 0) fails :bad_frequency(_)
   expect hop_at_7_ghz(60.000001).fade_exceeded(7, 0.01) fails :hop_too_long
   expect hop_at_7_ghz(60.000001).outage(7, 10) fails :hop_too_long
-  expect due_east([(1, losing(1e308))]).fade_exceeded(18, 1) fails :fade_overflow
-  expect due_east([(1, losing(1e308))]).outage(18, 10) fails :fade_overflow
+  expect due_east([(1, zone_losing(1e308))]).fade_exceeded(18, 1) fails :fade_overflow
+  expect due_east([(1, zone_losing(1e308))]).outage(18, 10) fails :fade_overflow
 }
 
 test "if the reference fade fits, only the fades that overflow are refused" {
-  hop = due_east([(0.5, losing(1e308))])
+  hop = due_east([(0.5, zone_losing(1e308))])
   expect hop.fade_exceeded(18, 0.001) fails :fade_overflow
   expect hop.fade_exceeded(18, 0.01).is_near(1.2476e308, 1e304)
   expect hop.outage(18, hop.fade_exceeded(18, 0.01)) is :about(downtime)
@@ -100,17 +100,17 @@ test "the 60 floats at each end of the range come back from their fades" {
 }
 
 test "a hop with no attenuation is under the range, even with no margin" {
-  expect hop_without_loss().outage(18, each(0.0, -0.0, 30.0)) == :under
+  expect each(hops_without_loss()).outage(18, each(0.0, -0.0, 30.0)) == :under
 }
 
 test "a fade that rounds to zero still has an outage in the range" {
-  hop = due_east([(1, losing(5e-324))])
+  hop = due_east([(1, zone_losing(5e-324))])
   expect hop.reference_fade(18).attenuation > 0 and hop.fade_exceeded(18, 1) == 0
   expect hop.outage(18, 0) is :about(downtime) and downtime.percent == 1
 }
 
 test "the margin has to be finite and not negative, even on a dry or empty hop" {
-  hop = each(mixed_hop(), hop_without_loss())
+  hop = each([mixed_hop()] + hops_without_loss())
   bad = each(-1.0, -5e-324, F64.infinity(), F64.nan())
   expect hop.outage(18, bad) fails :bad_margin(given) and given.bits() == bad.bits()
 }

@@ -1,4 +1,4 @@
-import ./helpers { at, coast }
+import ./helpers { at, coast, linear_zone }
 
 test "each segment is weighted by its length" {
   hop = analyze([at(0, 0), at(10, 0)], 0.01, coast)
@@ -27,7 +27,7 @@ test "surveying more points on the same line changes nothing" {
 
 test "a storm as wide as the tolerance is found, though floats can't hold its edges exactly" {
   hop = analyze([at(0.1, -1), at(0.1, 0), at(6.1, 0)], 0.1, point => {
-    if 0.8 <= point.east < 0.9 { helpers.zone("storm", 100) } else { helpers.zone("dry", 0) }
+    if 0.8 <= point.east < 0.9 { linear_zone("storm", 100) } else { linear_zone("dry", 0) }
   })
 
   expect hop.segments.map(segment => segment.zone.name) == ["dry", "storm", "dry"]
@@ -85,7 +85,7 @@ type Strait { far_shore: F64 }
 
 Strait is Climate {
   fn zone_at(self, point: Point) -> Zone {
-    if 4 <= point.east < @far_shore { helpers.zone("gap", -1) } else { coast(point) }
+    if 4 <= point.east < @far_shore { linear_zone("gap", -1) } else { coast(point) }
   }
 }
 
@@ -117,7 +117,7 @@ test "a total that overflows is refused" {
   expect analyze(
     [at(0, 0), at(10, 0)],
     1,
-    _ => helpers.zone("flood", 1e308),
+    _ => linear_zone("flood", 1e308),
   ) fails Problem.attenuation_overflow
 }
 
@@ -130,8 +130,8 @@ test "an average that overflows by rounding is refused, though the total fits" {
 fn message(problem: Problem) -> Text { "{problem}" }
 
 test message {
-  :point_not_finite(2)                         => "the point at index 2 isn't finite"
-  :too_long                                    => "the path is too long to measure in millimetres"
-  :attenuation_overflow                        => "the attenuation is too large for a float"
-  :bad_zone(helpers.zone("K", -1), at(3, 4.5)) => "zone K, at 3 km east and 4.5 km north, has a figure that's negative, not a number or too large"
+  :point_not_finite(2)                        => "the point at index 2 isn't finite"
+  :too_long                                   => "the path is too long to measure in millimetres"
+  :attenuation_overflow                       => "the attenuation is too large for a float"
+  :bad_zone(linear_zone("K", -1), at(3, 4.5)) => "zone K, at 3 km east and 4.5 km north, has a figure that's negative, not a number or too large"
 }

@@ -1,4 +1,4 @@
-import ./helpers { at, coast, zone }
+import ./helpers { at, coast, linear_zone }
 import ./path { legs_of }
 
 // Describes each segment as its zone's name and its two ends.
@@ -8,30 +8,30 @@ fn outline(points: [Point], tolerance: Tolerance, lookup: readonly fn(Point) -> 
     .join(", ")
 }
 
-fn some_tolerance() -> Tolerance { each(0.001, 0.37, 1, 100, 9_000_000_000_000) }
+const tolerances: List<Tolerance> = [0.001, 0.37, 1, 100, 9_000_000_000_000]
 
 test "a path is split at the boundary, whatever the tolerance" {
-  expect outline([at(0, 0), at(10, 0)], some_tolerance(), coast) == "sea 0-4, land 4-10"
+  expect outline([at(0, 0), at(10, 0)], each(tolerances), coast) == "sea 0-4, land 4-10"
 }
 
 test "a slanting leg is split by its own length" {
-  expect outline([at(1, 0), at(7, 8)], some_tolerance(), coast) == "sea 0-5, land 5-10"
+  expect outline([at(1, 0), at(7, 8)], each(tolerances), coast) == "sea 0-5, land 5-10"
 }
 
 test "a corner inside a zone doesn't split it" {
-  expect outline([at(0, 0), at(3, 0), at(3, 5)], some_tolerance(), coast) == "sea 0-8"
+  expect outline([at(0, 0), at(3, 0), at(3, 5)], each(tolerances), coast) == "sea 0-8"
 }
 
 test "a corner on a boundary starts the next segment" {
-  expect outline([at(0, 0), at(4, 0), at(7, 4)], some_tolerance(), coast) == "sea 0-4, land 4-9"
+  expect outline([at(0, 0), at(4, 0), at(7, 4)], each(tolerances), coast) == "sea 0-4, land 4-9"
 }
 
 test "a path that ends on a boundary gets no segment beyond it" {
-  expect outline([at(0, 0), at(4, 0)], some_tolerance(), coast) == "sea 0-4"
+  expect outline([at(0, 0), at(4, 0)], each(tolerances), coast) == "sea 0-4"
 }
 
 test "a path that only touches a zone spends a millimetre in it" {
-  tolerance = some_tolerance()
+  tolerance = each(tolerances)
   expect outline([at(4, 0), at(0, 0)], tolerance, coast) == "land 0-0.000001, sea 0.000001-4"
   expect outline([at(0, 0), at(4, 0), at(0, 0)], tolerance, coast)
     == "sea 0-4, land 4-4.000001, sea 4.000001-8"
@@ -39,7 +39,7 @@ test "a path that only touches a zone spends a millimetre in it" {
 
 // The land starts at 4 km east, and there's more of it beyond a channel that's 750 m wide.
 fn channel(point: Point) -> Zone {
-  if 3.25 <= point.east < 4 { zone("sea", 8) } else { zone("land", 20) }
+  if 3.25 <= point.east < 4 { linear_zone("sea", 8) } else { linear_zone("land", 20) }
 }
 
 test "a zone that's only touched isn't stretched over a sliver after it" {
@@ -50,13 +50,17 @@ test "a zone that's only touched isn't stretched over a sliver after it" {
 }
 
 test "a path along a boundary is counted once, in the zone that owns the line" {
-  expect outline([at(4, 0), at(4, 9)], some_tolerance(), coast) == "land 0-9"
+  expect outline([at(4, 0), at(4, 9)], each(tolerances), coast) == "land 0-9"
 }
 
 test "a zone as wide as the tolerance is found, wherever it is in a leg" {
   shore = F64(each(1..72)) / 8
   found = outline([at(0, 0), at(10, 0)], 0.5, point => {
-    if shore <= point.east < shore + 0.5 { zone("island", 30) } else { zone("sea", 8) }
+    if shore <= point.east < shore + 0.5 {
+      linear_zone("island", 30)
+    } else {
+      linear_zone("sea", 8)
+    }
   })
 
   expect found == "sea 0-{shore}, island {shore}-{shore + 0.5}, sea {shore + 0.5}-10"
@@ -64,19 +68,19 @@ test "a zone as wide as the tolerance is found, wherever it is in a leg" {
 
 test "a sliver that's missed counts toward the zone before it" {
   found = outline([at(0, 0), at(10, 0)], 1, point => {
-    if 4.25 <= point.east < 4.5 { zone("beach", 30) } else { coast(point - 0.5) }
+    if 4.25 <= point.east < 4.5 { linear_zone("beach", 30) } else { coast(point - 0.5) }
   })
 
   expect found == "sea 0-4.5, land 4.5-10"
 }
 
 test "zones that share a name but not a rain rate are kept apart" {
-  found = outline([at(0, 0), at(10, 0)], 1, point => zone("K", coast(point).rain_rate))
+  found = outline([at(0, 0), at(10, 0)], 1, point => linear_zone("K", coast(point).rain_rate))
   expect found == "K 0-4, K 4-10"
 }
 
 test "zones that differ in just one field are kept apart" {
-  west = zone("K", 8)
+  west = linear_zone("K", 8)
   east = each(
     Zone { ..west, name: "L" },
     Zone { ..west, rain_rate: 20 },
@@ -93,7 +97,7 @@ test "zones that differ in just one field are kept apart" {
 }
 
 test "a rain rate that varies smoothly gets one segment for each step" {
-  segments = split(legs_of([at(0, 0), at(10, 0)]), 0.5, point => zone("slope", point.east))
+  segments = split(legs_of([at(0, 0), at(10, 0)]), 0.5, point => linear_zone("slope", point.east))
 
   // Those are the first two millimetres, 20 steps of just under 500 m, and the 18 mm that's left.
   expect segments.size == 2 + 20 + 1
@@ -101,15 +105,16 @@ test "a rain rate that varies smoothly gets one segment for each step" {
 
 test "a bad zone is reported with a point that's in it" {
   legs = legs_of([at(0, 0), at(10, 0)])
-  expect split(legs, 1, point => zone("typo", 2.5 - point.east.floor())) fails Problem.bad_zone(
-    zone("typo", -0.5),
-    at(3.999997, 0),
-  )
-  expect split(legs, 1, _ => zone("gap", F64.nan())) fails Problem.bad_zone(_, _)
+  expect split(legs, 1, point => {
+    linear_zone("typo", 2.5 - point.east.floor())
+  }) fails Problem.bad_zone(linear_zone("typo", -0.5), at(3.999997, 0))
+
+  expect split(legs, 1, _ => linear_zone("gap", F64.nan())) fails Problem.bad_zone(_, _)
 }
 
 test "a bad answer that's met while a boundary is narrowed down is refused" {
-  bad = each(zone("gap", F64.nan()), zone("typo", -1), Zone { ..zone("flood", 1e200), alpha: 2 })
+  flood = Zone { ..linear_zone("flood", 1e200), alpha: 2 }
+  bad = each(linear_zone("gap", F64.nan()), linear_zone("typo", -1), flood)
   expect split(legs_of([at(0, 0), at(10, 0)]), 1, point => {
     if 4.2 <= point.east < 4.9 { bad } else { coast(point - 0.5) }
   }) fails Problem.bad_zone(answer, point)
@@ -125,7 +130,7 @@ fn map_sheet(point: Point) -> Zone {
 }
 
 test "the lookup's own failure reaches the caller" {
-  expect split(legs_of([at(0, 0), at(11, 0)]), some_tolerance(), map_sheet) fails OffTheMap {}
+  expect split(legs_of([at(0, 0), at(11, 0)]), each(tolerances), map_sheet) fails OffTheMap {}
 }
 
 test "so does a failure that's met while a boundary is narrowed down" {
@@ -136,5 +141,5 @@ test "so does a failure that's met while a boundary is narrowed down" {
 }
 
 test "the lookup isn't asked about the far end, or anything beyond it" {
-  expect split(legs_of([at(0, 0), at(10, 0)]), some_tolerance(), map_sheet).size == 2
+  expect split(legs_of([at(0, 0), at(10, 0)]), each(tolerances), map_sheet).size == 2
 }

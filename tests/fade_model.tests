@@ -1,7 +1,7 @@
 // Compares fades with a plain model, and tries the rules that always hold on generated hops.
 import rainzones { Hop, Km, ReferenceFade, Zone }
 import random
-import ../helpers { due_east, losing }
+import ../helpers { due_east, zone_losing }
 
 // There are few figures, so that stretches often share a specific attenuation, even across zones.
 const rain_rates = [0.0, 0.5, 1.0, 2.0, 4.0, 16.0, 42.0, 150.0]
@@ -133,7 +133,7 @@ test "the outage for the fade at a percentage is that percentage again" (
 
 test "that holds for the largest and smallest fades too" (frequency: Gigahertz, rarity: Rarity) {
   f = F64(frequency)
-  for hop in [4e-308, 1e-150, 1e150, 1e308].map(loss => due_east([(0.1, losing(loss))])) {
+  for hop in [4e-308, 1e-150, 1e150, 1e308].map(loss => due_east([(0.1, zone_losing(loss))])) {
     for p in [0.001, percent_of(rarity), 1.0] {
       expect hop.outage(f, hop.fade_exceeded(f, p)) is :about(downtime)
         and downtime.percent.is_near(p, p * 1e-9)

@@ -1,6 +1,6 @@
 // Checks the figures in README.md's warnings, and that following its advice works.
 import rainzones { Point, Tolerance, Zone }
-import ../helpers { at, rain }
+import ../helpers { at, zone_at_18_ghz }
 
 // The total in dB from the origin to a point, and then the total coming back.
 fn both_ways(end: Point, tolerance: Tolerance, lookup: readonly fn(Point) -> Zone) -> List<F64> {
@@ -12,7 +12,7 @@ fn both_ways(end: Point, tolerance: Tolerance, lookup: readonly fn(Point) -> Zon
 fn shown(totals: [F64]) -> Text { totals.map(total => total.to_fixed(1)).join(" and ") }
 
 fn half_wet(point: Point) -> Zone {
-  rain(if 0.25 <= point.east.floor_mod(1) < 0.75 { 95.0 } else { 0.0 })
+  zone_at_18_ghz(if 0.25 <= point.east.floor_mod(1) < 0.75 { 95.0 } else { 0.0 })
 }
 
 test "a tolerance of 1 km misses rain in half of each kilometre, and 10 m finds it" {
@@ -20,7 +20,7 @@ test "a tolerance of 1 km misses rain in half of each kilometre, and 10 m finds 
   expect shown(both_ways(at(10, 0), 0.01, half_wet)) == "48.8 and 48.8"
 }
 
-fn rising(point: Point) -> Zone { rain(10 + 9 * point.east) }
+fn rising(point: Point) -> Zone { zone_at_18_ghz(10 + 9 * point.east) }
 
 test "a smooth rain rate's total depends on the direction at 1 km, and hardly does at 10 m" {
   expect shown(both_ways(at(10, 0), 1, rising)) == "49.9 and 59.3"
@@ -28,7 +28,7 @@ test "a smooth rain rate's total depends on the direction at 1 km, and hardly do
 }
 
 fn wet_to_the_south(point: Point) -> Zone {
-  rain(if point.north < point.east / 3 { 95.0 } else { 10.0 })
+  zone_at_18_ghz(if point.north < point.east / 3 { 95.0 } else { 10.0 })
 }
 
 test "a path along a slanting boundary depends on its direction, until the boundary is moved" {
@@ -47,16 +47,20 @@ fn interpolated(point: Point) -> F64 {
 
 test "even rain that's interpolated has many rows, and one if it's rounded" {
   points = [at(0, 0), at(13, 0)]
-  raw = rainzones.analyze(points, 0.01, point => rain(interpolated(point)))
+  raw = rainzones.analyze(points, 0.01, point => zone_at_18_ghz(interpolated(point)))
   expect raw.in_whole_metres().rows.size == 79
 
-  rounded = rainzones.analyze(points, 0.01, point => rain((interpolated(point) * 10).round() / 10))
+  rounded = rainzones.analyze(
+    points,
+    0.01,
+    point => zone_at_18_ghz((interpolated(point) * 10).round() / 10),
+  )
   expect rounded.in_whole_metres().rows.map(row => row.metres) == [13000]
   expect [raw, rounded].all(hop => hop.total_attenuation.to_fixed(4) == "52.4669")
 }
 
 fn grid_cell(point: Point) -> Zone {
-  Zone { ..rain(42), name: "{(point.east * 10).floor()}, {(point.north * 10).floor()}" }
+  zone_at_18_ghz(42, "{(point.east * 10).floor()}, {(point.north * 10).floor()}")
 }
 
 test "the whole column of metres adds up to the foot, but a part of it doesn't give a position" {

@@ -1,6 +1,6 @@
 // Follows a few hops from their surveyed points to their figures, as a user would.
 import rainzones { Hop, Point, Zone }
-import ../helpers { at, rain }
+import ../helpers { at, zone_at_18_ghz }
 
 test "a hop at 10.7 GHz has its reference fade, its fades and its outage" {
   zone = Zone { name: "rain", rain_rate: 42, k: 0.016, alpha: 1.23 }
@@ -18,9 +18,9 @@ fn hop_across_a_storm_and_back(start: Point) -> Hop {
   points = [at(0, 0), at(8, 0), at(8, 3), at(0, 3)].map(point => start + point)
   rainzones.analyze(points, 0.01, point => {
     if start.east + 2 <= point.east < start.east + 3 {
-      Zone { ..rain(95), name: "storm" }
+      zone_at_18_ghz(95, "storm")
     } else {
-      Zone { ..rain(10), name: "plain" }
+      zone_at_18_ghz(10, "plain")
     }
   })
 }
@@ -60,7 +60,7 @@ test "a bent hop just over 60 km has a table but no fades, though its ends are n
 
 test "a length that ends in half a millimetre is rounded to the even one" {
   hops = [0.0000005, 0.0000015, 0.0000025, 0.0000035].map(
-    east => rainzones.analyze([at(0, 0), at(east, 0)], 0.01, _ => rain(42))
+    east => rainzones.analyze([at(0, 0), at(east, 0)], 0.01, _ => zone_at_18_ghz(42))
   )
 
   expect hops.map(hop => hop.length.units) == [0, 2, 2, 4]
