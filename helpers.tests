@@ -1,4 +1,4 @@
-// Points, zones and hops that several files of tests use.
+// Points, zones, hops and a check that several files of tests use.
 
 import ./path { Km, Point }
 import ./rainzones { Hop }
@@ -61,4 +61,13 @@ pub fn hops_without_loss() -> List<Hop> {
     due_east([(10, zone_at_18_ghz(0))]),
     due_east([(10, Zone { ..zone_at_18_ghz(42), k: 0 })]),
   ]
+}
+
+// Expects the outage for the fade at a percentage to be that percentage again, to one part in a
+// billion, and not to have left the range.
+pub fn expect_round_trip(hop: Hop, frequency: F64, percent: F64) {
+  expect hop.outage(frequency, hop.fade_exceeded(frequency, percent)) is :about(downtime)
+    and (downtime.percent - percent).abs() < percent * 1e-9
+    and 0.001 <= downtime.percent <= 1
+    and downtime.minutes.is_near(percent * 5259.6, percent * 5259.6e-9)
 }

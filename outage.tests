@@ -1,4 +1,7 @@
-import ./helpers { due_east, hop_at_7_ghz, hops_without_loss, mixed_hop, uniform_hops, zone_losing }
+import ./helpers {
+  due_east, expect_round_trip, hop_at_7_ghz, hops_without_loss, mixed_hop, uniform_hops,
+  zone_losing,
+}
 
 test "the reference fade is scaled to each percentage, even 0.01" {
   hop = each(uniform_hops())
@@ -40,8 +43,7 @@ test "if the reference fade fits, only the fades that overflow are refused" {
   hop = due_east([(0.5, zone_losing(1e308))])
   expect hop.fade_exceeded(18, 0.001) fails :fade_overflow
   expect hop.fade_exceeded(18, 0.01).is_near(1.2476e308, 1e304)
-  expect hop.outage(18, hop.fade_exceeded(18, 0.01)) is :about(downtime)
-    and downtime.percent.is_near(0.01, 1e-11)
+  expect_round_trip(hop, 18, 0.01)
 }
 
 fn outage_at_18_ghz(margin: F64) -> Text { "{mixed_hop().outage(18, margin)}" }
@@ -57,8 +59,7 @@ test outage_at_18_ghz {
 test "the fade at each end of the range has a figure, and the next float beyond it has none" {
   (hop, frequency) = (mixed_hop(), each(1.0, 9.999, 10.0, 14.0, 18.0, 100.0))
   (deepest, shallowest) = (hop.fade_exceeded(frequency, 0.001), hop.fade_exceeded(frequency, 1))
-  expect hop.outage(frequency, deepest) is :about(downtime)
-    and 0.001 <= downtime.percent < 0.001 + 1e-12
+  expect_round_trip(hop, frequency, 0.001)
   expect hop.outage(frequency, shallowest) == :about(Downtime { percent: 1, minutes: 5259.6 })
   expect hop.outage(frequency, deepest.nextafter(F64.infinity())) == :under
   expect hop.outage(frequency, shallowest.nextafter(0)) == :over
@@ -72,17 +73,15 @@ test "the last fade of a plot with six steps a decade has a figure" {
   hop = mixed_hop()
   found = hop.fade_exceeded(14, percent)
   expect found.to_fixed(4) == "50.9073"
-  expect hop.outage(14, found) is :about(downtime)
-    and downtime.percent.is_near(0.001, 1e-12)
-    and downtime.minutes.to_fixed(2) == "5.26"
   expect found <= hop.fade_exceeded(14, 0.001)
+  expect_round_trip(hop, 14, percent)
 }
 
 test "so does the fade three floats above 0.001, at 13 and 38 GHz" {
   (hop, (frequency, expected)) = (mixed_hop(), each((13.0, "52.5469"), (38.0, "34.8683")))
-  found = hop.fade_exceeded(frequency, 0.0010000000000000007)
-  expect found.to_fixed(4) == expected
-  expect hop.outage(frequency, found) is :about(downtime) and downtime.percent.is_near(0.001, 1e-12)
+  percent = 0.0010000000000000007
+  expect hop.fade_exceeded(frequency, percent).to_fixed(4) == expected
+  expect_round_trip(hop, frequency, percent)
 }
 
 test "the 60 floats at each end of the range come back from their fades" {
@@ -91,8 +90,7 @@ test "the 60 floats at each end of the range come back from their fades" {
     for (end, other_end) in [(0.001, 1.0), (1.0, 0.001)] {
       var percent = end
       for _ in 0..60 {
-        expect hop.outage(frequency, hop.fade_exceeded(frequency, percent)) is :about(downtime)
-          and downtime.percent.is_near(percent, percent * 1e-9)
+        expect_round_trip(hop, frequency, percent)
         percent = percent.nextafter(other_end)
       }
     }

@@ -1,7 +1,7 @@
 // Compares fades with a plain model, and tries the rules that always hold on generated hops.
 import rainzones { Hop, Km, ReferenceFade, Zone }
 import random
-import ../helpers { due_east, zone_losing }
+import ../helpers { due_east, expect_round_trip, zone_losing }
 
 // There are few figures, so that stretches often share a specific attenuation, even across zones.
 const rain_rates = [0.0, 0.5, 1.0, 2.0, 4.0, 16.0, 42.0, 150.0]
@@ -13,7 +13,6 @@ type Eighth = Int where 0 <= it <= 7
 type Decametres = Int where 1 <= it <= 800
 data Stretch { length: Decametres, rain_rate: Eighth, k: Quarter, alpha: Quarter }
 type Stretches = List<Stretch> where it.size <= 6
-type Gigahertz = Int where 1 <= it <= 100
 
 fn Stretch.zone(self, name: Str = "") -> Zone {
   Zone { name, rain_rate: rain_rates[@rain_rate], k: ks[@k], alpha: alphas[@alpha] }
@@ -30,6 +29,15 @@ fn Stretch.attenuation(self) -> F64 { @specific_attenuation() * F64(@width()) }
 
 fn hop_of(stretches: [Stretch]) -> Hop {
   due_east(stretches.map(stretch => (stretch.width(), stretch.zone())))
+}
+
+// Any frequency from 1 to 100 GHz. Half are rounded down to a whole one, so that 10 GHz comes up.
+type Megahertz = Int where 1000 <= it <= 100_000
+data Frequency { megahertz: Megahertz, is_whole: Bool }
+
+fn Frequency.in_ghz(self) -> F64 {
+  gigahertz = F64(@megahertz) / 1000
+  if @is_whole { gigahertz.floor() } else { gigahertz }
 }
 
 fn is_close(found: F64, expected: F64) -> Bool { found.is_near(expected, expected * 1e-12) }
@@ -63,30 +71,30 @@ fn model_reference(stretches: [Stretch], f: F64) -> ReferenceFade {
   best
 }
 
-test "the reference fade agrees with the model" (stretches: Stretches, frequency: Gigahertz) {
-  f = F64(frequency)
+test "the reference fade agrees with the model" (stretches: Stretches, frequency: Frequency) {
+  f = frequency.in_ghz()
   expect are_close(hop_of(stretches).reference_fade(f), model_reference(stretches, f))
 }
 
 test "the reference fade doesn't depend on the segments' order or names" (
   stretches: Stretches,
-  frequency: Gigahertz,
+  frequency: Frequency,
   seed: u64,
 ) {
   var shuffled = copy stretches, rng = random.new(seed)
   rng.shuffle(edit shuffled)
   renamed = due_east(shuffled.map(stretch => (stretch.width(), stretch.zone("{rng.below(3)}"))))
-  f = F64(frequency)
+  f = frequency.in_ghz()
   expect are_close(renamed.reference_fade(f), hop_of(stretches).reference_fade(f))
 }
 
 test "adding a stretch that's quieter than all the rest never lowers the reference fade" (
   stretches: Stretches,
-  frequency: Gigahertz,
+  frequency: Frequency,
 ) {
   least = stretches.map(stretch => stretch.specific_attenuation()).min() else return
   without = hop_of(stretches.filter(stretch => stretch.specific_attenuation() > least))
-  f = F64(frequency)
+  f = frequency.in_ghz()
   expect hop_of(stretches).reference_fade(f).attenuation
     >= without.reference_fade(f).attenuation * (1 - 1e-12)
 }
@@ -106,43 +114,34 @@ fn model_fade(stretches: [Stretch], f: F64, p: F64) -> F64 {
 
 test "the fade at a percentage agrees with the model" (
   stretches: Stretches,
-  frequency: Gigahertz,
+  frequency: Frequency,
   rarity: Rarity,
 ) {
-  (f, p) = (F64(frequency), percent_of(rarity))
+  (f, p) = (frequency.in_ghz(), percent_of(rarity))
   expect is_close(hop_of(stretches).fade_exceeded(f, p), model_fade(stretches, f, p))
 }
 
 test "the outage for the fade at a percentage is that percentage again" (
   stretches: Stretches,
-  frequency: Gigahertz,
+  frequency: Frequency,
   rarity: Rarity,
 ) {
-  (hop, f) = (hop_of(stretches), F64(frequency))
+  (hop, f) = (hop_of(stretches), frequency.in_ghz())
   for p in [0.001, percent_of(rarity), 1.0] {
-    outage = hop.outage(f, hop.fade_exceeded(f, p))
     if model_reference(stretches, f).attenuation == 0 {
-      expect outage == :under
+      expect hop.outage(f, hop.fade_exceeded(f, p)) == :under
     } else {
-      expect outage is :about(downtime)
-        and downtime.percent.is_near(p, p * 1e-9)
-        and downtime.minutes.is_near(p * 5259.6, p * 5259.6e-9)
+      expect_round_trip(hop, f, p)
     }
   }
 }
 
-test "that holds for the largest and smallest fades too" (frequency: Gigahertz, rarity: Rarity) {
-  f = F64(frequency)
+test "that holds for the largest and smallest fades too" (frequency: Frequency, rarity: Rarity) {
+  f = frequency.in_ghz()
   for hop in [4e-308, 1e-150, 1e150, 1e308].map(loss => due_east([(0.1, zone_losing(loss))])) {
-    for p in [0.001, percent_of(rarity), 1.0] {
-      expect hop.outage(f, hop.fade_exceeded(f, p)) is :about(downtime)
-        and downtime.percent.is_near(p, p * 1e-9)
-    }
+    for p in [0.001, percent_of(rarity), 1.0] { expect_round_trip(hop, f, p) }
   }
 }
-
-// Frequencies from 1 to 100 GHz, which needn't be whole.
-type Megahertz = Int where 1000 <= it <= 100_000
 
 // Percentages that close in on each end of the range, from half of it away down to the next float.
 fn percents_near_the_ends() -> List<F64> {
@@ -151,15 +150,12 @@ fn percents_near_the_ends() -> List<F64> {
 
 test "a fade near an end of the range is within the ends' fades, and gives its percentage again" (
   stretches: Stretches,
-  frequency: Megahertz,
+  frequency: Frequency,
 ) {
-  (hop, f) = (hop_of(stretches), F64(frequency) / 1000)
+  (hop, f) = (hop_of(stretches), frequency.in_ghz())
   for p in percents_near_the_ends() {
-    fade = hop.fade_exceeded(f, p)
-    expect hop.fade_exceeded(f, 1) <= fade <= hop.fade_exceeded(f, 0.001)
-    if model_reference(stretches, f).attenuation > 0 {
-      expect hop.outage(f, fade) is :about(downtime) and downtime.percent.is_near(p, p * 1e-9)
-    }
+    expect hop.fade_exceeded(f, 1) <= hop.fade_exceeded(f, p) <= hop.fade_exceeded(f, 0.001)
+    if model_reference(stretches, f).attenuation > 0 { expect_round_trip(hop, f, p) }
   }
 }
 
@@ -174,7 +170,7 @@ fn WildStretch.zone(self) -> Zone {
 
 test "no fade or outage is negative, infinite or NaN" (
   stretches: WildStretches,
-  frequency: Gigahertz,
+  frequency: Frequency,
   rarity: Rarity,
   margin: Exponent,
 ) {
@@ -184,7 +180,7 @@ test "no fade or outage is negative, infinite or NaN" (
     return
   }
 
-  f = F64(frequency)
+  f = frequency.in_ghz()
   reference = hop.reference_fade(f) catch :fade_overflow { return }
   fade = hop.fade_exceeded(f, percent_of(rarity)) catch :fade_overflow { return }
   expect 0 <= reference.attenuation < F64.infinity() and 0 < reference.factor <= 2.5
