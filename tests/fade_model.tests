@@ -11,23 +11,23 @@ const ks = [0.0, 0.0625, 0.25, 1.0]
 type Quarter = Int where 0 <= it <= 3
 type Eighth = Int where 0 <= it <= 7
 type Decametres = Int where 1 <= it <= 800
-data Stretch { length: Decametres, rain_rate: Eighth, k: Quarter, alpha: Quarter }
-type Stretches = List<Stretch> where it.size <= 6
+data RainStretch { length: Decametres, rain_rate: Eighth, k: Quarter, alpha: Quarter }
+type RainStretches = List<RainStretch> where it.size <= 6
 
-fn Stretch.zone(self, name: Str = "") -> Zone {
+fn RainStretch.zone(self, name: Str = "") -> Zone {
   Zone { name, rain_rate: rain_rates[@rain_rate], k: ks[@k], alpha: alphas[@alpha] }
 }
 
-fn Stretch.width(self) -> Km { Km.units(@length * 10_000) }
+fn RainStretch.width(self) -> Km { Km.units(@length * 10_000) }
 
-fn Stretch.specific_attenuation(self) -> F64 {
+fn RainStretch.specific_attenuation(self) -> F64 {
   zone = @zone()
   if zone.rain_rate == 0 { 0.0 } else { zone.k * zone.rain_rate.pow(zone.alpha) }
 }
 
-fn Stretch.attenuation(self) -> F64 { @specific_attenuation() * F64(@width()) }
+fn RainStretch.attenuation(self) -> F64 { @specific_attenuation() * F64(@width()) }
 
-fn hop_of(stretches: [Stretch]) -> Hop {
+fn hop_through(stretches: [RainStretch]) -> Hop {
   due_east(stretches.map(stretch => (stretch.width(), stretch.zone())))
 }
 
@@ -49,7 +49,7 @@ fn are_close(found: ReferenceFade, expected: ReferenceFade) -> Bool {
 }
 
 // Gathers each group afresh, and works in dB.
-fn model_reference(stretches: [Stretch], f: F64) -> ReferenceFade {
+fn model_reference(stretches: [RainStretch], f: F64) -> ReferenceFade {
   var best = ReferenceFade { attenuation: 0, length: 0, factor: 1 }
   for least in stretches.map(stretch => stretch.specific_attenuation()) {
     if least == 0 { continue }
@@ -71,13 +71,13 @@ fn model_reference(stretches: [Stretch], f: F64) -> ReferenceFade {
   best
 }
 
-test "the reference fade agrees with the model" (stretches: Stretches, frequency: Frequency) {
+test "the reference fade agrees with the model" (stretches: RainStretches, frequency: Frequency) {
   f = frequency.in_ghz()
-  expect are_close(hop_of(stretches).reference_fade(f), model_reference(stretches, f))
+  expect are_close(hop_through(stretches).reference_fade(f), model_reference(stretches, f))
 }
 
 test "the reference fade doesn't depend on the segments' order or names" (
-  stretches: Stretches,
+  stretches: RainStretches,
   frequency: Frequency,
   seed: u64,
 ) {
@@ -85,17 +85,17 @@ test "the reference fade doesn't depend on the segments' order or names" (
   rng.shuffle(edit shuffled)
   renamed = due_east(shuffled.map(stretch => (stretch.width(), stretch.zone("{rng.below(3)}"))))
   f = frequency.in_ghz()
-  expect are_close(renamed.reference_fade(f), hop_of(stretches).reference_fade(f))
+  expect are_close(renamed.reference_fade(f), hop_through(stretches).reference_fade(f))
 }
 
 test "adding a stretch that's quieter than all the rest never lowers the reference fade" (
-  stretches: Stretches,
+  stretches: RainStretches,
   frequency: Frequency,
 ) {
   least = stretches.map(stretch => stretch.specific_attenuation()).min() else return
-  without = hop_of(stretches.filter(stretch => stretch.specific_attenuation() > least))
+  without = hop_through(stretches.filter(stretch => stretch.specific_attenuation() > least))
   f = frequency.in_ghz()
-  expect hop_of(stretches).reference_fade(f).attenuation
+  expect hop_through(stretches).reference_fade(f).attenuation
     >= without.reference_fade(f).attenuation * (1 - 1e-12)
 }
 
@@ -104,7 +104,7 @@ type Rarity = Int where 0 <= it <= 3000
 
 fn percent_of(rarity: Rarity) -> F64 { 10.0.pow(-F64(rarity) / 1000) }
 
-fn model_fade(stretches: [Stretch], f: F64, p: F64) -> F64 {
+fn model_fade(stretches: [RainStretch], f: F64, p: F64) -> F64 {
   c0 = 0.12 + if f < 10 { 0.0 } else { 0.4 * (f.log10() - 1).pow(0.8) }
   c1 = 0.07.pow(c0) * 0.12.pow(1 - c0)
   c2 = 0.855 * c0 + 0.546 * (1 - c0)
@@ -113,20 +113,20 @@ fn model_fade(stretches: [Stretch], f: F64, p: F64) -> F64 {
 }
 
 test "the fade at a percentage agrees with the model" (
-  stretches: Stretches,
+  stretches: RainStretches,
   frequency: Frequency,
   rarity: Rarity,
 ) {
   (f, p) = (frequency.in_ghz(), percent_of(rarity))
-  expect is_close(hop_of(stretches).fade_exceeded(f, p), model_fade(stretches, f, p))
+  expect is_close(hop_through(stretches).fade_exceeded(f, p), model_fade(stretches, f, p))
 }
 
 test "the outage for the fade at a percentage is that percentage again" (
-  stretches: Stretches,
+  stretches: RainStretches,
   frequency: Frequency,
   rarity: Rarity,
 ) {
-  (hop, f) = (hop_of(stretches), frequency.in_ghz())
+  (hop, f) = (hop_through(stretches), frequency.in_ghz())
   for p in [0.001, percent_of(rarity), 1.0] {
     if model_reference(stretches, f).attenuation == 0 {
       expect hop.outage(f, hop.fade_exceeded(f, p)) == :under
@@ -149,10 +149,10 @@ fn percents_near_the_ends() -> List<F64> {
 }
 
 test "a fade near an end of the range is within the ends' fades, and gives its percentage again" (
-  stretches: Stretches,
+  stretches: RainStretches,
   frequency: Frequency,
 ) {
-  (hop, f) = (hop_of(stretches), frequency.in_ghz())
+  (hop, f) = (hop_through(stretches), frequency.in_ghz())
   for p in percents_near_the_ends() {
     expect hop.fade_exceeded(f, 1) <= hop.fade_exceeded(f, p) <= hop.fade_exceeded(f, 0.001)
     if model_reference(stretches, f).attenuation > 0 { expect_round_trip(hop, f, p) }

@@ -6,21 +6,21 @@ const edges = [0, 1, 400, 499, 500, 501, 600, 999]
 
 type Metres = Int where 0 <= it <= 3
 type Fraction = Int where 0 <= it <= 1999
-data Stretch { metres: Metres, fraction: Fraction }
-type Stretches = List<Stretch> where it.size <= 8
+data DrawnLength { metres: Metres, fraction: Fraction }
+type DrawnLengths = List<DrawnLength> where it.size <= 8
 
-// The stretches' lengths in millimetres, without any that are 0.
-fn lengths_of(stretches: [Stretch]) -> List<Int> {
-  lengths = stretches.map(stretch => {
-    fraction = if stretch.fraction < 1000 { stretch.fraction } else { edges[stretch.fraction % 8] }
-    1000 * stretch.metres + fraction
+// Leaves out any that are 0.
+fn in_millimetres(drawn: [DrawnLength]) -> List<Int> {
+  lengths = drawn.map(length => {
+    fraction = if length.fraction < 1000 { length.fraction } else { edges[length.fraction % 8] }
+    1000 * length.metres + fraction
   })
 
   lengths.filter(length => length > 0)
 }
 
 // Each length is a leg, and a zone that's named by its index.
-fn hop_of(lengths: [Int]) -> Hop {
+fn hop_with_lengths(lengths: [Int]) -> Hop {
   corners = List.filled_by(lengths.size + 1, count => lengths[..count].sum())
   points = corners.map(corner => Point { east: F64(corner) / 1e6, north: 0 })
   rainzones.analyze(points, 0.01, point => {
@@ -48,16 +48,17 @@ fn model_rows(lengths: [Int]) -> List<Int> {
   best
 }
 
-test "the rows agree with the model" (stretches: Stretches) {
-  lengths = lengths_of(stretches)
-  expect hop_of(lengths).in_whole_metres().rows.map(row => row.metres) == model_rows(lengths)
+test "the rows agree with the model" (drawn: DrawnLengths) {
+  lengths = in_millimetres(drawn)
+  expect hop_with_lengths(lengths).in_whole_metres().rows.map(row => row.metres)
+    == model_rows(lengths)
 }
 
 test "the rows are the segments, add up to the foot, and are less than a metre out" (
-  stretches: Stretches,
+  drawn: DrawnLengths,
 ) {
-  lengths = lengths_of(stretches)
-  listing = hop_of(lengths).in_whole_metres()
+  lengths = in_millimetres(drawn)
+  listing = hop_with_lengths(lengths).in_whole_metres()
   expect listing.metres == nearest(lengths.sum())
   expect listing.rows.sum(row => row.metres) == listing.metres
   expect listing.rows.size == lengths.size
@@ -67,9 +68,9 @@ test "the rows are the segments, add up to the foot, and are less than a metre o
   }
 }
 
-test "no more rows leave their nearest metre than it takes to add up" (stretches: Stretches) {
-  lengths = lengths_of(stretches)
-  rows = hop_of(lengths).in_whole_metres().rows
+test "no more rows leave their nearest metre than it takes to add up" (drawn: DrawnLengths) {
+  lengths = in_millimetres(drawn)
+  rows = hop_with_lengths(lengths).in_whole_metres().rows
   moved = List.filled_by(lengths.size, index => rows[index].metres != nearest(lengths[index]))
   expect moved.count(has_moved => has_moved)
     == (lengths.sum(nearest) - nearest(lengths.sum())).abs()
