@@ -38,12 +38,12 @@ test "a short hop's factor is capped, and its fade is above its total" {
   expect hop.total_attenuation.to_fixed(3) == "0.404"
 }
 
-test "a tie goes to the longer group, which never has a dry segment" {
+test "of two groups with the same fade the longer wins, and it never has a dry segment" {
   hop = due_east([(0.1, zone_losing(1)), (0.02, zone_losing(1e-30)), (0.04, zone_at_18_ghz(0))])
   expect hop.reference_fade(18) == ReferenceFade { attenuation: 0.25, length: 0.12, factor: 2.5 }
 }
 
-test "segments with the same specific attenuation are never parted" {
+test "segments with the same specific attenuation are always in the same groups" {
   // Both lose 1 dB/km, but the second has a far larger W, which shrinks the factor.
   heavy = Zone { name: "heavy", rain_rate: 1024, k: 1.0.ldexp(-40), alpha: 4 }
   hop = due_east(each([(1, zone_losing(1)), (1, heavy)], [(1, heavy), (1, zone_losing(1))]))
@@ -57,7 +57,7 @@ test "a hop with no attenuation or no length has no fade" {
     == ReferenceFade { attenuation: 0, length: 0, factor: 1 }
 }
 
-test "a hop may be 60 km long, but no longer, even if it's dry" {
+test "a hop of 60 km has a reference fade, and a longer one has none, even if it's dry" {
   expect working(hop_at_7_ghz(60), 7) == "7.196 dB, 60 km, r = 0.2470"
   hop = each(
     hop_at_7_ghz(60.000001),
@@ -95,9 +95,9 @@ test "the factor is right where A × W would overflow, or A would round to zero"
     == ReferenceFade { attenuation: 0, length: 0.1, factor: 2.5 }
 }
 
-fn message(problem: FadeProblem) -> Text { "{problem}" }
+fn fade_problem_message(problem: FadeProblem) -> Text { "{problem}" }
 
-test message {
+test fade_problem_message {
   :bad_frequency(0.5) => "the frequency must be from 1 to 100 GHz, but is 0.5"
   :hop_too_long       => "the hop is over 60 km, which is too long to give a fade for"
   :bad_percent(0)     => "the percentage must be from 0.001 to 1, but is 0"

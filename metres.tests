@@ -11,7 +11,7 @@ test "each segment gets a row, with its zone's name and its length" {
   expect listed(hop) == "sea 5000, land 8000 = 13000"
 }
 
-test "the rows are rounded, and the hop isn't" {
+test "the rows are rounded to whole metres, and the hop stays exact" {
   hop = rainzones.analyze([at(0, 0), at(2.0001, 0)], 0.01, point => {
     if point.east < 1.2344 { zone_at_18_ghz(42, "coast") } else { zone_at_18_ghz(28, "inland") }
   })
@@ -21,11 +21,11 @@ test "the rows are rounded, and the hop isn't" {
   expect hop.total_attenuation.to_fixed(4) == "6.9749"
 }
 
-fn plain_to(east: F64, north: F64) -> Text {
+fn table_of_one_leg_to(east: F64, north: F64) -> Text {
   listed(rainzones.analyze([at(0, 0), at(east, north)], 0.01, _ => zone_at_18_ghz(28, "plain")))
 }
 
-test plain_to {
+test table_of_one_leg_to {
   2.0005, 0   => "plain 2001 = 2001"
   2.000499, 0 => "plain 2000 = 2000"
   0.0004, 0   => "plain 0 = 0"
@@ -37,7 +37,7 @@ test "a zone that's only touched keeps its row" {
   expect listed(hop) == "land 0, sea 4000 = 4000"
 }
 
-test "neighbours with the same name aren't merged" {
+test "neighbouring rows with the same name aren't merged" {
   hop = due_east([
     (1, zone_at_18_ghz(28, "plain")),
     (2, zone_at_18_ghz(42, "plain")),
@@ -62,7 +62,7 @@ fn rounded(lengths: List<Km>) -> (List<Int>, Int) {
   (listing.rows.map(row => row.metres), listing.metres)
 }
 
-test "every row is at its nearest metre if those add up, wherever the boundaries are" {
+test "every row is at its nearest metre if the nearest metres add up to the hop's length" {
   expect rounded([0.1004, 0.1004, 0.1006, 0.1006]) == ([100, 100, 101, 101], 402)
   expect rounded([0.100499, 0.1005]) == ([100, 101], 201)
 }
@@ -71,11 +71,11 @@ test "if the nearest metres come to too little, the row that's closest to a half
   expect rounded([0.1003, 0.1, 0.1004, 0.1002]) == ([100, 100, 101, 100], 401)
 }
 
-test "if they come to too much, the row that's closest to a half goes down" {
+test "if the nearest metres come to too much, the row that's closest to a half goes down" {
   expect rounded([0.1007, 0.1006, 0.1, 0.1008]) == ([101, 100, 100, 101], 402)
 }
 
-test "of rows with the same fraction, the earlier ones get the extra metres" {
+test "of rows with the same fraction of a metre, the earlier ones get the extra metres" {
   expect rounded([1.0004, 1.0004]) == ([1001, 1000], 2001)
   expect rounded([1.0005, 1.0005]) == ([1001, 1000], 2001)
   expect rounded(List.filled(5, Km.units(20_400))) == ([21, 21, 20, 20, 20], 102)

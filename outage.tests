@@ -9,11 +9,11 @@ test "the reference fade is scaled to each percentage, even 0.01" {
     == ["56.354", "29.066", "10.991", "3.047"]
 }
 
-test "below 10 GHz it's scaled by a fixed C0" {
+test "below 10 GHz the reference fade is scaled to a percentage with a fixed C0" {
   expect hop_at_7_ghz(60).fade_exceeded(7, 0.001).to_fixed(3) == "14.680"
 }
 
-test "a hop of two zones is scaled to each end of the range" {
+test "the fade of a hop with two zones is scaled to 0.001% and to 1%" {
   expect [0.001, 1.0].map(percent => mixed_hop().fade_exceeded(14, percent).to_fixed(4))
     == ["50.9073", "2.7721"]
 }
@@ -28,7 +28,7 @@ test "the percentage has to be from 0.001 to 1, even on a dry or empty hop" {
   expect hop.fade_exceeded(18, bad) fails :bad_percent(given) and given.bits() == bad.bits()
 }
 
-test "a hop with no reference fade has no other answer either" {
+test "if the reference fade is refused, so are the fade at a percentage and the outage" {
   hop = each([mixed_hop()] + hops_without_loss())
   frequency = each(0.5, 0.999, 100.001, F64.nan())
   expect hop.fade_exceeded(frequency, 0.01) fails :bad_frequency(_)
@@ -56,7 +56,7 @@ test outage_at_18_ghz {
   0  => "over 1%"
 }
 
-test "the fade at each end of the range has a figure, and the next float beyond it has none" {
+test "the fades at 0.001% and 1% have outage figures, and the next floats beyond them have none" {
   (hop, frequency) = (mixed_hop(), each(1.0, 9.999, 10.0, 14.0, 18.0, 100.0))
   (deepest, shallowest) = (hop.fade_exceeded(frequency, 0.001), hop.fade_exceeded(frequency, 1))
   expect_round_trip(hop, frequency, 0.001)
@@ -65,7 +65,7 @@ test "the fade at each end of the range has a figure, and the next float beyond 
   expect hop.outage(frequency, shallowest.nextafter(0)) == :over
 }
 
-test "the last fade of a plot with six steps a decade has a figure" {
+test "the last fade of a plot with six steps a decade has an outage figure" {
   var percent = 1.0
   for _ in 0..18 { percent /= 10.0.pow(1.0 / 6.0) }
   expect percent == 0.0010000000000000009
@@ -77,14 +77,14 @@ test "the last fade of a plot with six steps a decade has a figure" {
   expect_round_trip(hop, 14, percent)
 }
 
-test "so does the fade three floats above 0.001, at 13 and 38 GHz" {
+test "the fade three floats above 0.001% has an outage figure, at 13 and 38 GHz" {
   (hop, (frequency, expected)) = (mixed_hop(), each((13.0, "52.5469"), (38.0, "34.8683")))
   percent = 0.0010000000000000007
   expect hop.fade_exceeded(frequency, percent).to_fixed(4) == expected
   expect_round_trip(hop, frequency, percent)
 }
 
-test "the 60 floats at each end of the range come back from their fades" {
+test "the 60 percentages nearest each of 0.001 and 1 come back from their fades" {
   hop = mixed_hop()
   for frequency in List.filled_by(100, index => F64(index + 1)) + [10.7] {
     for (end, other_end) in [(0.001, 1.0), (1.0, 0.001)] {
@@ -97,7 +97,7 @@ test "the 60 floats at each end of the range come back from their fades" {
   }
 }
 
-test "a hop with no attenuation is under the range, even with no margin" {
+test "the outage of a hop with no attenuation is under 0.001%, even with no margin" {
   expect each(hops_without_loss()).outage(18, each(0.0, -0.0, 30.0)) == :under
 }
 

@@ -127,9 +127,9 @@ test "an average that overflows by rounding is refused, though the total fits" {
   }) fails Problem.attenuation_overflow
 }
 
-fn message(problem: Problem) -> Text { "{problem}" }
+fn problem_message(problem: Problem) -> Text { "{problem}" }
 
-test message {
+test problem_message {
   :point_not_finite(2)                        => "the point at index 2 isn't finite"
   :too_long                                   => "the path is too long to measure in millimetres"
   :attenuation_overflow                       => "the attenuation is too large for a float"

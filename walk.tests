@@ -133,7 +133,7 @@ test "the lookup's own failure reaches the caller" {
   expect split(legs_of([at(0, 0), at(11, 0)]), each(tolerances), map_sheet) fails OffTheMap {}
 }
 
-test "so does a failure that's met while a boundary is narrowed down" {
+test "a lookup's failure while a boundary is narrowed down reaches the caller" {
   expect split(legs_of([at(0, 0), at(10, 0)]), 1, point => {
     if 4.2 <= point.east < 4.9 { fail OffTheMap {} }
     coast(point - 0.5)

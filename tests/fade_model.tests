@@ -136,7 +136,10 @@ test "the outage for the fade at a percentage is that percentage again" (
   }
 }
 
-test "that holds for the largest and smallest fades too" (frequency: Frequency, rarity: Rarity) {
+test "the outage for a huge or a tiny fade is the fade's own percentage" (
+  frequency: Frequency,
+  rarity: Rarity,
+) {
   f = frequency.in_ghz()
   for hop in [4e-308, 1e-150, 1e150, 1e308].map(loss => due_east([(0.1, zone_losing(loss))])) {
     for p in [0.001, percent_of(rarity), 1.0] { expect_round_trip(hop, f, p) }

@@ -48,7 +48,7 @@ fn model_rows(lengths: [Int]) -> List<Int> {
   best
 }
 
-test "the rows agree with the model" (drawn: DrawnLengths) {
+test "the rows in whole metres agree with the model" (drawn: DrawnLengths) {
   lengths = in_millimetres(drawn)
   expect hop_with_lengths(lengths).in_whole_metres().rows.map(row => row.metres)
     == model_rows(lengths)
