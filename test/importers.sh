@@ -6,7 +6,7 @@ package=$PWD
 scratch=$(mktemp -d)
 trap 'rm -rf "$scratch"' EXIT
 
-# No guard may need the package's claims. The comment on `must not panic` in rainzones.stet says why.
+# No guard may need the package's claims. See the comment on `must not panic` in rainzones.stet.
 stet check > "$scratch/check" 2>&1
 if grep -E 'guards? that needs? claims' "$scratch/check"; then
   echo "a guard rests on the package's claims, and 'stet check -v' says which" >&2
@@ -22,8 +22,10 @@ readme_block() {
   awk -v wanted="$1" '/^```/ { fences++; next } fences == 2 * wanted - 1' "$package/README.md"
 }
 
-# Each of the README's examples prints what the README says.
-for example in 1 3 5; do
+# The README's blocks come in pairs: an example, and then what it prints.
+blocks=$(($(grep -c '^```' "$package/README.md") / 2))
+test "$blocks" -ge 2
+for example in $(seq 1 2 "$blocks"); do
   readme_block "$example" > src/main.stet
   stet release
   readme_block $((example + 1)) > "$scratch/expected"
