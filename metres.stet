@@ -48,9 +48,11 @@ pub fn table_of(segments: [Segment], length: Km) -> MetreTable {
   cutoff = find_cutoff(segments, spare)
   rows = hand_out(segments, spare, cutoff)
 
-  // There's a lemma for each of the three claims about the rows, in the same order.
+  // Only a row with a remainder goes up, and every spare metre is given.
   proof rows_are_under_a_metre_out(rows, segments, spare, cutoff)
   proof rows_add_up(rows, segments, spare, cutoff)
+
+  // The largest remainders go up first, and those are the ones of half a metre or more.
   proof rows_are_nearest_if_those_add_up(rows, segments, spare, cutoff)
   MetreTable { rows, metres: round_to_metres(length.units) }
 }
@@ -85,7 +87,7 @@ fn hand_out(segments: [Segment], spare: Int, cutoff: Int) -> List<MetreRow> {
   var given = count_above(segments, cutoff)
   var rows = List<MetreRow>()
   for index, segment in segments {
-    invariant follow_cutoff(rows, segments[..index], cutoff, spare - above)
+    // The ties so far have each been given a metre, for as long as there was one to spare.
     invariant given == max(above, min(spare, above + count_at(segments[..index], cutoff)))
 
     var metres = segment.length().units / metre

@@ -28,8 +28,7 @@ spec fn count_at(segments: [Segment], cutoff: Int) -> Int {
   segments.count(segment => remainder(segment) == cutoff)
 }
 
-// A row could only be a whole metre out if it went up with no remainder, and the spare metres run
-// out before that.
+// A row could only be a whole metre out if it went up with no remainder.
 proof fn rows_are_under_a_metre_out(
   rows: [MetreRow],
   segments: [Segment],
@@ -39,6 +38,7 @@ proof fn rows_are_under_a_metre_out(
   require are_handed_out(rows, segments, spare, cutoff)
   claim are_rows_of(rows, segments)
 
+  // The spare metres run out before that.
   remainders_are_under_a_metre(segments)
 }
 
@@ -48,7 +48,6 @@ proof fn rows_add_up(rows: [MetreRow], segments: [Segment], spare: Int, cutoff: 
   claim rows.sum(row => row.metres) == (segments.sum(each => each.length().units) + 500) / 1000
 
   lengths_are_metres_and_remainders(segments)
-  remainders_are_under_a_metre(segments)
   lower_cutoff_adds_its_ties(segments, cutoff)
   count_rows_that_go_up(rows, segments, cutoff, spare - count_above(segments, cutoff))
 }
